@@ -1,0 +1,3 @@
+# Dominoes Across the Dunes
+
+A game for two to four players, served over TCP to any line-by-line client.
