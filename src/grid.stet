@@ -61,3 +61,56 @@ expect Cell { column: 14, row: 0 }.next(each(Side.north, Side.east)) is none
 test "a step can be taken back" (cell: Cell, side: Side) {
   if cell.next(side) is some(next) { expect next.next(side.opposite()) == cell }
 }
+
+// A set of sides.
+pub data Sides { north: Bool = false, east: Bool = false, south: Bool = false, west: Bool = false }
+
+pub fn Sides.only(side: Side) -> Sides {
+  Sides { north: side is :north, east: side is :east, south: side is :south, west: side is :west }
+}
+
+pub fn Sides.has(self, side: Side) -> Bool {
+  match side {
+    :north => @north
+    :east => @east
+    :south => @south
+    :west => @west
+  }
+}
+
+pub fn Sides.has_all(self, other: Sides) -> Bool { other.without(self) == Sides {} }
+
+pub fn Sides.without(self, other: Sides) -> Sides {
+  Sides {
+    north: @north and not other.north,
+    east: @east and not other.east,
+    south: @south and not other.south,
+    west: @west and not other.west,
+  }
+}
+
+pub fn Sides.count(self) -> Int { Int(@north) + Int(@east) + Int(@south) + Int(@west) }
+
+pub fn Sides.list(self) -> List<Side> { Side.all.filter(side => @has(side)) }
+
+pub fn Sides.letters(self) -> Text { @list().map(side => side.letter).join("") }
+
+// Reads letters such as "WE", in any order and either case. None may be repeated.
+pub fn Sides.parse(word: Str) -> Sides? {
+  letters = word.upper_ascii()
+  sides = Sides {
+    north: letters.has('N'),
+    east: letters.has('E'),
+    south: letters.has('S'),
+    west: letters.has('W'),
+  }
+
+  if sides.count() == letters.size { sides } else { none }
+}
+
+expect Sides.parse("wN") == Sides { north: true, west: true }
+expect Sides.parse(each("NN", "NX", "north")) is none
+
+test "sides read back as they're written" (sides: Sides) {
+  expect Sides.parse(sides.letters()) == sides
+}
