@@ -65,8 +65,8 @@ test "a step can be taken back" (cell: Cell, side: Side) {
 // A set of sides.
 pub data Sides { north: Bool = false, east: Bool = false, south: Bool = false, west: Bool = false }
 
-pub fn Sides.only(side: Side) -> Sides {
-  Sides { north: side is :north, east: side is :east, south: side is :south, west: side is :west }
+pub fn Sides.such_that(is_in: fn(Side) -> Bool) -> Sides {
+  Sides { north: is_in(:north), east: is_in(:east), south: is_in(:south), west: is_in(:west) }
 }
 
 pub fn Sides.has(self, side: Side) -> Bool {
@@ -98,13 +98,7 @@ pub fn Sides.letters(self) -> Text { @list().map(side => side.letter).join("") }
 // Reads letters such as "WE", in any order and either case. None may be repeated.
 pub fn Sides.parse(word: Str) -> Sides? {
   letters = word.upper_ascii()
-  sides = Sides {
-    north: letters.has('N'),
-    east: letters.has('E'),
-    south: letters.has('S'),
-    west: letters.has('W'),
-  }
-
+  sides = Sides.such_that(side => letters.contains(side.letter))
   if sides.count() == letters.size { sides } else { none }
 }
 

@@ -1,6 +1,7 @@
 // Short ways for tests to write cells, maps and fields.
+import ./collapse { Push }
 import ./desert { Desert }
-import ./field { Color, Field, Piece }
+import ./field { Color, Field, Piece, Spot }
 import ./grid { Cell, Sides }
 
 pub fn cell(name: Str) -> Cell { Cell.parse(name) else panic("not a cell") }
@@ -30,4 +31,14 @@ pub fn field_of(pieces: Str) -> Field {
   var standing = Field()
   stand_all(edit standing, flat_desert(), pieces)
   standing
+}
+
+// Reads pushes such as "H6 E, I6 N".
+pub fn pushes_on(standing: Field, pushes: Str) -> List<Push> {
+  pushes.split(',').map(each => {
+    [name, letter] = each.words().list() else panic("not a push")
+    toward = sides(letter).list()[0]
+    spot: Spot = standing.spot_with_end(cell(name), toward) else panic("no such end")
+    Push { spot, toward }
+  })
 }
