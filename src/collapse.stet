@@ -2,6 +2,7 @@
 import ./desert { Desert, slowest_fall, ticks_to_fall }
 import ./field { Field, Spot }
 import ./grid { Cell, Side, Sides }
+import ./laws
 
 pub data Push { spot: Spot, toward: Side }
 
@@ -15,30 +16,74 @@ pub type Hits = Map<Spot, Hit>
 pub fn Hit.is_jam(self) -> Bool { @toward == Sides {} }
 
 pub fn play(desert: Desert, field: Field, pushes: [Push]) -> Hits {
-  spots = field.spots()
-  var hits = Hits()
-  for spot in spots {
-    if hit_by_pushes(field, pushes, spot) is some(hit) { hits[spot] = hit }
-  }
+  claim laws.has_causes(desert, field, pushes, result)
+  claim laws.heeds_pushes(field, pushes, result)
+  claim laws.heeds_strikes(desert, field, result)
+  claim laws.falls_rightly(desert, field, pushes, result)
 
-  var tick = 0, last_hit_tick = 0
+  var hits = push_all(field, pushes), tick = 0, last_hit_tick = 0
   while tick < last_hit_tick + slowest_fall {
+    invariant 0 <= last_hit_tick <= tick
+    invariant every _, hit in hits { 0 <= hit.tick <= last_hit_tick }
+    invariant laws.has_causes(desert, field, pushes, hits)
+    invariant laws.heeds_pushes(field, pushes, hits)
+    invariant laws.falls_rightly(desert, field, pushes, hits)
+    invariant every spot: Spot, end: Side, when: Int {
+      if when <= tick and laws.is_struck(desert, field, hits, spot, end, when) {
+        hits.get(spot) is some(hit) and hit.tick <= when
+      }
+    }
+
     tick += 1
-
-    // All of a tick's hits are judged on how things stood before it, so their order can't matter.
-    var fresh = Hits()
-    for spot in spots {
-      if hits.has(spot) { continue }
-      if hit_by_neighbors(desert, field, hits, spot, tick) is some(hit) { fresh[spot] = hit }
-    }
-
-    for spot, hit in fresh {
-      hits[spot] = hit
-      last_hit_tick = tick
-    }
+    spec before = hits
+    if advance(desert, field, edit hits, tick) { last_hit_tick = tick }
+    proof laws.strikes_stand(desert, field, before, hits, tick)
   }
 
   hits
+}
+
+fn push_all(field: Field, pushes: [Push]) -> Hits {
+  claim every spot: Spot { result.get(spot) == hit_by_pushes(field, pushes, spot) }
+
+  var hits = Hits()
+  for spot, _ in field.dominoes {
+    if hit_by_pushes(field, pushes, spot) is some(hit) { hits[spot] = hit }
+  }
+
+  hits
+}
+
+// Plays one tick, and returns whether any domino was hit.
+fn advance(desert: Desert, field: Field, edit hits: Hits, tick: Int) -> Bool {
+  // A domino is hit at most once.
+  claim every spot, hit in old hits { hits.get(spot) == hit }
+  claim every spot: Spot {
+    (old hits).has(spot) or laws.is_outcome(desert, field, old hits, spot, tick, hits.get(spot))
+  }
+
+  claim result or every spot: Spot { hits.get(spot) == (old hits).get(spot) }
+
+  // All of a tick's hits are judged on how things stood before it, so their order can't matter.
+  before = copy hits
+  var is_any_hit = false
+  for spot, _ in field.dominoes {
+    invariant every each: Spot {
+      if before.has(each) or _rest.has(each) or not field.dominoes.has(each) {
+        hits.get(each) == before.get(each)
+      } else {
+        laws.is_outcome(desert, field, before, each, tick, hits.get(each))
+      }
+    }
+
+    invariant is_any_hit or every each: Spot { hits.get(each) == before.get(each) }
+
+    if before.has(spot) { continue }
+    hits[spot] = hit_by_neighbors(desert, field, before, spot, tick) else continue
+    is_any_hit = true
+  }
+
+  is_any_hit
 }
 
 // A pushed domino falls just the way that it's pushed, even if it's a fork.
@@ -53,6 +98,8 @@ fn hit_by_pushes(field: Field, pushes: [Push], spot: Spot) -> Hit? {
 }
 
 fn hit_by_neighbors(desert: Desert, field: Field, hits: Hits, spot: Spot, tick: Int) -> Hit? {
+  claim laws.is_outcome(desert, field, hits, spot, tick, result)
+
   ends = (try field.dominoes.get(spot)).ends
   struck =
     Sides.such_that(side => ends.has(side) and is_reached(desert, hits, spot.cell, side, tick))
