@@ -1,8 +1,9 @@
 // Short ways for tests to write cells, maps and fields.
+import random
 import ./collapse { Push }
 import ./desert { Desert }
 import ./field { Color, Field, Piece, Spot }
-import ./grid { Cell, Sides }
+import ./grid { Cell, Side, Sides }
 
 pub fn cell(name: Str) -> Cell { Cell.parse(name) else panic("not a cell") }
 
@@ -17,13 +18,12 @@ pub fn stand_all(edit standing: Field, map: Desert, pieces: Str) {
   for each in pieces.split(',') {
     [owner, name, ..] = each.words().list() else panic("not a piece")
     ends = sides(each.words().get(2) else "")
-    piece: Piece = match ends.count() {
-      0 => :crossing
-      2 => :domino(ends)
-      else => :fork(ends)
-    }
-
-    standing.stand(map, Color.from_name(owner) else panic("not a color"), cell(name), piece)
+    standing.stand(
+      map,
+      Color.from_name(owner) else panic("not a color"),
+      cell(name),
+      piece_with(ends),
+    )
   }
 }
 
@@ -41,4 +41,25 @@ pub fn pushes_on(standing: Field, pushes: Str) -> List<Push> {
     spot: Spot = standing.spot_with_end(cell(name), toward) else panic("no such end")
     Push { spot, toward }
   })
+}
+
+// Tries pieces at random near those that stand, so the field has loops, forks and crossings.
+pub fn random_field(edit rng: random.Rng, map: Desert, tries: Int) -> Field {
+  var standing = Field()
+  for _ in 0..tries {
+    near = rng.choice(standing.dominoes.keys()) else panic("the hub is always there")
+    site = near.cell.next(Side.all[rng.below(4)]) else continue
+    ends = Sides.such_that(_ => rng.chance(0.55))
+    standing.stand(map, Color.all[rng.below(4)], site, piece_with(ends)) catch _ {}
+  }
+
+  standing
+}
+
+fn piece_with(ends: Sides) -> Piece {
+  match ends.count() {
+    2 => :domino(ends)
+    3 => :fork(ends)
+    else => :crossing
+  }
 }
