@@ -1,0 +1,149 @@
+// One game, from the first seat to the last push: whose move it is, and what they may do.
+import ./collapse { Push }
+import ./desert { Desert, Seed }
+import ./field { Color, Field, Piece }
+import ./grid { Cell, Side }
+
+pub const pieces_per_turn = 3
+pub const max_turns = 50  // Two players could fill the map in fewer.
+
+pub type PlayerCount = Int where 2 <= it <= 4
+pub type TurnCount = Int where 1 <= it <= max_turns
+
+// `turns` is how many each player gets.
+pub data Setup { player_count: PlayerCount, turns: TurnCount, seed: Seed }
+
+pub type Stage = gathering | building(turn: Int, color: Color) | pushing | over
+
+pub table Refusal | message: Str {
+  no_seat         | "that game has already begun"
+  not_building    | "this isn't the time to build"
+  not_your_turn   | "it isn't your turn"
+  not_pushing     | "this isn't the time to push"
+  already_chosen  | "you've already chosen your push"
+  no_such_end     | "no domino there has an end on that side"
+}
+
+pub type Game {
+  pub readonly setup: Setup,
+  pub readonly desert: Desert,
+  pub readonly field: Field,
+  pub readonly stage: Stage = :gathering,
+  pub readonly pieces_left: Int = 0,  // in this turn
+  pub readonly seated: Set<Color> = Set(),
+  pushes: Map<Color, Push> = Map(),  // Other modules only get these from `revealed_pushes`.
+}
+
+pub fn Game.new(setup: Setup) -> Game {
+  Game { setup, desert: desert.generate(setup.seed), field: Field() }
+}
+
+// Returns the game's colors in the order of play, including those of players who have left.
+pub fn Game.colors(self) -> List<Color> { copy Color.all[..@setup.player_count] }
+
+// Takes the first free seat. The game begins when the last is taken.
+pub fn Game.sit(edit self) -> Color fails Refusal {
+  // Two players never get one color.
+  claim if succeeds { not (old @seated).has(result) and @seated.has(result) }
+
+  if @stage is not :gathering { fail Refusal.no_seat }
+  color = @colors().first_where(each => not @seated.has(each)) else panic("a full game has begun")
+  @seated.add(color)
+  if @seated.size == @setup.player_count { @begin_turn(1, 0) }
+  color
+}
+
+// The player's dominoes stay, and so does a push that they've chosen.
+pub fn Game.leave(edit self, color: Color) {
+  // The game doesn't wait for a player who has left.
+  claim not @waits_for(color)
+
+  @seated.swap_remove(color)
+  match @stage {
+    :building(turn, builder) => if builder == color { @begin_turn(turn, Int(color) + 1) }
+    :pushing => @end_if_all_have_chosen()
+    :gathering | :over => {}
+  }
+}
+
+pub fn Game.waits_for(self, color: Color) -> Bool {
+  match @stage {
+    :building(_, builder) => builder == color
+    :pushing => @seated.has(color) and not @pushes.has(color)
+    :gathering | :over => false
+  }
+}
+
+pub fn Game.stand(edit self, color: Color, cell: Cell, piece: Piece) {
+  // Nobody builds out of turn, and a move that's refused costs nothing.
+  claim if succeeds { old @stage is :building(_, builder) and builder == color }
+  claim if fails { identical(self, old self) }
+
+  turn = @turn_of(color)
+  @field.stand(@desert, color, cell, piece)
+  @pieces_left -= 1
+  if @pieces_left == 0 { @begin_turn(turn, Int(color) + 1) }
+}
+
+// Ends the player's turn early.
+pub fn Game.pass(edit self, color: Color) fails Refusal {
+  // Nobody can end another player's turn.
+  claim succeeds == (old @stage is :building(_, builder) and builder == color)
+  claim if fails { identical(self, old self) }
+
+  @begin_turn(@turn_of(color), Int(color) + 1)
+}
+
+fn Game.turn_of(self, color: Color) -> Int fails Refusal {
+  :building(turn, builder) = @stage else fail Refusal.not_building
+  if builder != color { fail Refusal.not_your_turn }
+  turn
+}
+
+// Gives the move to the first seated player from this seat on, or else to the first in the next
+// turn. After the last turn, it's time to push.
+fn Game.begin_turn(edit self, turn: Int, first_seat: Int) {
+  @pieces_left = pieces_per_turn
+  if @next_seated(first_seat) is some(color) {
+    @stage = :building(turn, color)
+  } else if turn < @setup.turns and @next_seated(0) is some(color) {
+    @stage = :building(turn + 1, color)
+  } else {
+    @stage = :pushing
+  }
+}
+
+fn Game.next_seated(self, first_seat: Int) -> Color? {
+  Color.all.first_where(color => Int(color) >= first_seat and @seated.has(color))
+}
+
+// At a crossing, the side says which of its two dominoes is meant.
+pub fn Game.choose_push(edit self, color: Color, cell: Cell, toward: Side) fails Refusal {
+  // A push is final, and nobody can change another player's.
+  claim every chooser, push in old @pushes { @pushes.get(chooser) == push }
+  claim if succeeds {
+    @pushes.get(color) is some(push) and push.spot.cell == cell and push.toward == toward
+  }
+
+  // A push doesn't end the game while another player still has to choose.
+  claim if succeeds and @stage is :over {
+    every player in @seated { @pushes.has(player) }
+  }
+
+  if @stage is not :pushing { fail Refusal.not_pushing }
+  if @pushes.has(color) { fail Refusal.already_chosen }
+  spot = @field.spot_with_end(cell, toward) else fail Refusal.no_such_end
+  @pushes[color] = Push { spot, toward }
+  @end_if_all_have_chosen()
+}
+
+fn Game.end_if_all_have_chosen(edit self) {
+  if @seated.all(color => @pushes.has(color)) { @stage = :over }
+}
+
+pub fn Game.revealed_pushes(self) -> Map<Color, Push>? {
+  // The pushes are secret until the game is over.
+  claim (result is not none) == (@stage is :over)
+
+  if @stage is :over { @pushes } else { none }
+}
