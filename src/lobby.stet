@@ -1,19 +1,45 @@
-// The state that all connections share. A change runs on a draft, so if it fails or panics, the
-// state stays as it was and the other connections carry on.
+// The state that all connections share: the clients, and the games that they sit in. A change runs
+// on a draft, so if it fails or panics, the state stays as it was and nobody is told anything.
 import shared_state { SharedState, Table, Tx, Visitor }
 import tasks
+import ./field { Color }
+import ./game { Game, Setup, Stage }
 import ./outbox { Outbox }
+import ./picture
+import ./report
+
+const max_games_listed = 50
 
 pub const output_added = tasks.Notify.new()  // Each client waits on one derived from its id.
 
 pub shared port Shared = SharedState<Lobby>
 
 pub type ClientId = Int
-data Client { outbox: Outbox = Outbox() }
+pub type GameId = Int
 
-pub type Lobby { clients: Table<ClientId, Client> = Table(), last_client: ClientId = 0 }
+data Seat { game: GameId, color: Color }
+data Client { outbox: Outbox = Outbox(), seat: Seat? = none }
 
-fn Lobby.visit_tables(edit self, edit visitor: Visitor) { @clients.visit(edit visitor) }
+// A room is removed when its last member leaves, so there are never more rooms than clients.
+data Room { game: Game, members: Map<Color, ClientId> = Map() }
+
+pub table Mistake | message: Str {
+  already_seated  | "you're already in a game"
+  not_seated      | "you aren't in a game (try: games, join or new)"
+  no_such_game    | "there's no such game"
+}
+
+pub type Lobby {
+  clients: Table<ClientId, Client> = Table(),
+  rooms: Table<GameId, Room> = Table(),
+  last_client: ClientId = 0,
+  last_game: GameId = 0,
+}
+
+fn Lobby.visit_tables(edit self, edit visitor: Visitor) {
+  @clients.visit(edit visitor)
+  @rooms.visit(edit visitor)
+}
 
 pub fn new() -> SharedState<Lobby> { shared_state.new(Lobby {}, Lobby.visit_tables) }
 
@@ -23,7 +49,11 @@ pub fn Lobby.connect(edit self) -> ClientId {
   @last_client
 }
 
-pub fn Lobby.disconnect(edit self, client: ClientId) { @clients.remove(client) }
+// A cleanup calls this, and may do so twice.
+pub fn Lobby.disconnect(edit self, edit tx: Tx, client: ClientId) {
+  if @clients.get(client)?.seat is some(seat) { @vacate(edit tx, seat) }
+  @clients.remove(client)
+}
 
 pub fn Lobby.has_output(self, client: ClientId) -> Bool {
   not @clients.at(client).outbox.is_empty()
@@ -36,4 +66,75 @@ pub fn Lobby.take_output(edit self, client: ClientId) -> Outbox {
 pub fn Lobby.tell(edit self, edit tx: Tx, client: ClientId, lines: Str) {
   @clients.at_to_edit(client).outbox.add(lines)
   tx.wake_all(output_added.derive(client))
+}
+
+// The client's own task calls this, and ends the connection once it has sent the farewell.
+pub fn Lobby.dismiss(edit self, client: ClientId, farewell: Str) {
+  @clients.at_to_edit(client).outbox.end_with(farewell)
+}
+
+fn Lobby.tell_room(edit self, edit tx: Tx, id: GameId, lines: Str) {
+  for member in @rooms.at(id).members.values() { @tell(edit tx, member, lines) }
+}
+
+pub fn Lobby.is_seated(self, client: ClientId) -> Bool { @clients.at(client).seat is not none }
+
+fn Lobby.seat_of(self, client: ClientId) -> Seat fails Mistake {
+  @clients.at(client).seat else fail Mistake.not_seated
+}
+
+// Lists the newest games that need players.
+pub fn Lobby.open_games(self) -> Text {
+  ids = @rooms.keys_where((_, room) => room.game.stage is :gathering).sorted()
+  if ids.is_empty() { return "No game needs players. Start one with: new 2" }
+  ids.last_items(max_games_listed).map(id => report.summary(id, @rooms.at(id).game)).join("\n")
+}
+
+pub fn Lobby.view(self, client: ClientId) -> Text fails Mistake {
+  seat = @seat_of(client)
+  game = @rooms.at(seat.game).game
+  "{report.board(game)}\n{picture.legend}\nYou are {seat.color.name}. {report.status(game)}"
+}
+
+pub fn Lobby.open(edit self, edit tx: Tx, client: ClientId, setup: Setup) {
+  @last_game += 1
+  @rooms.put(@last_game, Room { game: Game(setup) })
+  @join(edit tx, client, @last_game)
+}
+
+pub fn Lobby.join(edit self, edit tx: Tx, client: ClientId, id: GameId) {
+  if @is_seated(client) { fail Mistake.already_seated }
+  edit room = @rooms.get_to_edit(id) else fail Mistake.no_such_game
+  color = room.game.sit()
+  room.members[color] = client
+  summary = report.summary(id, room.game)
+
+  @clients.at_to_edit(client).seat = Seat { game: id, color }
+  @tell(edit tx, client, "You are {color.name}.")
+  @announce(edit tx, id, :gathering, "{color.name} joins {summary}")
+}
+
+pub fn Lobby.leave(edit self, edit tx: Tx, client: ClientId) fails Mistake {
+  @vacate(edit tx, @seat_of(client))
+  @tell(edit tx, client, "You left the game.")
+}
+
+fn Lobby.vacate(edit self, edit tx: Tx, seat: Seat) {
+  edit room = @rooms.at_to_edit(seat.game)
+  client = room.members.swap_remove(seat.color) else panic("a seat belongs to a member")
+  @clients.at_to_edit(client).seat = none
+  if room.members.is_empty() { return @rooms.remove(seat.game) }
+
+  before = room.game.stage
+  room.game.leave(seat.color)
+  @announce(edit tx, seat.game, before, "{seat.color.name} leaves.")
+}
+
+// Every change to a game ends here. Its players are told what happened, and what comes next.
+fn Lobby.announce(edit self, edit tx: Tx, id: GameId, before: Stage, news: Str) {
+  @tell_room(edit tx, id, news)
+  game = @rooms.at(id).game
+  if game.stage != before { @tell_room(edit tx, id, report.board(game)) }
+  if game.stage != before and before is :gathering { @tell_room(edit tx, id, picture.legend) }
+  @tell_room(edit tx, id, report.status(game))
 }

@@ -1,6 +1,7 @@
 // These tests run the real main on a simulated network and clock, so a wait takes no time and a
 // race can be repeated.
-import server/scenarios { checkpoint, send_sigterm, write_bytes }
+import tasks
+import server/scenarios { checkpoint, close, send_sigterm, wait, write_bytes }
 
 fn with_server(scenario: fn()) {
   scenarios.run(main, settings: ["--listen", "127.0.0.1:8090"], scenario)
@@ -34,5 +35,58 @@ test "a shutdown doesn't wait for an idle client" with scenarios {
     elapsed_ms = checkpoint().at - since.at
     expect elapsed_ms < 3000
     expect receive("ann") == "The server is shutting down. Goodbye.\n"
+  })
+}
+
+test "a game is listed until it's full, and then it begins" with scenarios {
+  with_server(() => {
+    expect send("ann", "new 2 1 3\n").ends_with("""
+      You are red.
+      red joins game 1: 1 of 2 players, 1 turn each, seed 3
+      Waiting for 1 more player.
+
+      """)
+    expect send("ann", "new 2\n") == "error: you're already in a game\n"
+    expect send("bo", "games\n").ends_with("\ngame 1: 1 of 2 players, 1 turn each, seed 3\n")
+    expect send("bo", "join 2\n") == "error: there's no such game\n"
+    expect send("bo", "map\n").starts_with("error: you aren't in a game")
+
+    joined = send("bo", "join 1\n")
+    expect joined.ends_with("Turn 1 of 1: red may stand 3 pieces.\n")
+    expect joined == "You are blue.\n{receive("ann")}"
+    expect send("bo", "map\n").ends_with("You are blue. Turn 1 of 1: red may stand 3 pieces.\n")
+
+    expect send("cy", "games\n").contains("No game needs players.")
+    expect send("cy", "join 1\n") == "error: that game has already begun\n"
+  })
+}
+
+test "of three clients that race for the last seat, one gets it" with scenarios {
+  with_server(() => {
+    _ = send("ann", "new 2\n")
+    replies = simulate(only: [], () => tasks.map_index(3, i => send("racer-{i}", "join 1\n")))
+    expect replies.count(reply => reply.contains("You are blue.")) == 1
+    expect replies.count(reply => reply.ends_with("that game has already begun\n")) == 2
+  })
+}
+
+test "a dropped connection frees its seat, and an empty game is removed" with scenarios {
+  with_server(() => {
+    _ = send("ann", "new 3\n")
+    _ = send("bo", "join 1\n")
+    close("ann")
+    expect receive("bo") == "red leaves.\nWaiting for 2 more players.\n"
+    expect send("bo", "leave\n") == "You left the game.\n"
+    expect send("bo", "join 1\n") == "error: there's no such game\n"
+  })
+}
+
+test "a silent client is dropped from the lobby, but not from a seat" with scenarios {
+  with_server(() => {
+    _ = send("ann", "new 2\n")
+    _ = receive("bo")
+    wait(31m)
+    expect receive("bo") == "You were silent for too long. Goodbye.\n"
+    expect send("ann", "leave\n") == "You left the game.\n"
   })
 }

@@ -14,9 +14,13 @@ pub fn Outbox.is_empty(self) -> Bool { @text.is_empty() }
 
 // Adds one or more lines. The last has no newline of its own.
 pub fn Outbox.add(edit self, lines: Str) {
-  if @is_last { return }
-  @is_last = @text.size + lines.size > max_unsent_bytes
-  @text.add(if @is_last { "error: you fell too far behind\n" } else { "{lines}\n" })
+  if @text.size + lines.size > max_unsent_bytes { @end_with("error: you fell too far behind") }
+  if not @is_last { @text.add("{lines}\n") }
+}
+
+pub fn Outbox.end_with(edit self, farewell: Str) {
+  if not @is_last { @text.add("{farewell}\n") }
+  @is_last = true
 }
 
 test "a client that falls too far behind is told so, and then nothing more" {

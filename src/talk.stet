@@ -3,13 +3,17 @@ import net
 import shared_state
 import tasks
 import server/listener
+import ./command
+import ./game { Setup }
 import ./lobby { ClientId, Shared, output_added }
 
 const max_line_size = 256
-const greeting = "Welcome to Dominoes Across the Dunes."
+const random_seed_count = 1_000_000  // few enough digits to pass on to a friend
+const lobby_idle_timeout = 30m
+const greeting = "Welcome to Dominoes Across the Dunes. Try: help, games or new 2"
 
 pub const options: listener.Options = listener.Options {
-  idle_timeout: 30m,
+  idle_timeout: lobby_idle_timeout,
   shutdown_timeout: 4s,
   files_per_connection: 0,
   memory_per_connection: 128 << 10,
@@ -20,7 +24,7 @@ pub const options: listener.Options = listener.Options {
 unique type Session { client: ClientId } cleanup disconnect(client)
 
 fn disconnect(client: ClientId) {
-  shared_state.change(Shared, (state, _) => state.disconnect(client))
+  shared_state.change(Shared, (state, tx) => state.disconnect(edit tx, client))
 }
 
 fn tell(client: ClientId, lines: Str) {
@@ -36,15 +40,42 @@ pub fn handle_connection(edit connection: listener.Connection) {
     if outbox.is_last { return }
 
     line = next_line(edit connection, session.client) else continue
-    if line == "quit" { return connection.send("Goodbye.\n") }
 
     // People mistype, so a bad line doesn't close the connection.
-    tell(session.client, "error: unknown command")
+    obey(session.client, line) catch e {
+      message: Text = match e {
+        command.Unreadable(reason) => reason.message
+        lobby.Mistake(reason) => reason.message
+        game.Refusal(reason) => reason.message
+      }
+
+      tell(session.client, "error: {message}")
+    }
   }
+}
+
+fn obey(client: ClientId, line: Str) {
+  request = command.parse(line) else return
+  shared_state.change(Shared, (state, tx) => match request {
+    :help => state.tell(edit tx, client, command.help())
+    :games => state.tell(edit tx, client, state.open_games())
+    :new(player_count, turns, seed) => {
+      setup = Setup { player_count, turns, seed: seed else Random.below(random_seed_count) }
+      state.open(edit tx, client, setup)
+    }
+    :join(id) => state.join(edit tx, client, id)
+    :map => state.tell(edit tx, client, state.view(client))
+    :leave => state.leave(edit tx, client)
+    :quit => state.dismiss(client, "Goodbye.")
+  })
 }
 
 // Returns none if the client has to be sent something first.
 fn next_line(edit connection: listener.Connection, client: ClientId) -> Text? {
+  // A player may wait a long time for the others. TCP keepalive drops one whose link has died.
+  is_seated = shared_state.read(Shared, state => state.is_seated(client))
+  connection.idle_timeout = if is_seated { forever } else { lobby_idle_timeout }
+
   connection.mark_idle()  // A shutdown doesn't wait for a connection that is between commands.
   line = connection.read_line_or(
     max_line_size,

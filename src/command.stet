@@ -1,0 +1,82 @@
+// The lines that a client may send.
+import ./desert { Seed }
+import ./game { PlayerCount, TurnCount }
+
+const default_turns = 6
+
+pub type Command =
+  | help
+  | games
+  | new(player_count: PlayerCount, turns: TurnCount, seed: Seed?)
+  | join(game: Int)
+  | map
+  | leave
+  | quit
+
+table Verb | operands: Str            | purpose: Str {
+  games    | ""                       | "list the games that need players"
+  new      | "PLAYERS [TURNS [SEED]]" | "start a game for 2-4 players, of 1-50 turns each"
+  join     | "GAME"                   | "take a seat in a game"
+  map      | ""                       | "show the map, and whose move it is"
+  leave    | ""                       | "give up your seat"
+  help     | ""                       | "show this list"
+  quit     | ""                       | "disconnect"
+}
+
+fn Verb.usage(self) -> Text { copy "{@name} {@operands}".trim_end() }
+
+pub fn help() -> Text {
+  Verb.all.map(verb => "  {verb.usage().pad_end(27)} {verb.purpose}").join("\n")
+}
+
+// The message never repeats what the client sent.
+pub data Unreadable { message: Text }
+
+// Returns none for a blank line.
+pub fn parse(line: Str) -> Command? fails Unreadable {
+  lower = line.lower_ascii()
+  words = lower.words().list()
+  verb = Verb.from_name(try words.first())
+    else fail Unreadable { message: "unknown command (try: help)" }
+  command = with_operands(verb, words[1..])
+    else fail Unreadable { message: "write \"{verb.usage()}\" to {verb.purpose}" }
+  command
+}
+
+fn with_operands(verb: Verb, operands: [Str]) -> Command? {
+  match (verb, operands) {
+    (:help, []) => :help
+    (:games, []) => :games
+    (:new, [players, ..]) if operands.size <= 3 =>
+      parse_new(players, operands.get(1), operands.get(2))
+    (:join, [number]) => :join(try number.to_int())
+    (:map, []) => :map
+    (:leave, []) => :leave
+    (:quit, []) => :quit
+    else => none
+  }
+}
+
+fn parse_new(players: Str, turns: Str?, seed: Str?) -> Command? {
+  player_count = try PlayerCount.of(try players.to_int())
+  turn_count = if turns is some(word) { try TurnCount.of(try word.to_int()) } else { default_turns }
+  word = seed else return :new(player_count, turn_count, none)
+  :new(player_count, turn_count, try Seed.of(try word.to_int()))
+}
+
+expect parse(" \t") is none
+expect parse("  NEW  3 ") == :new(3, 6, none)
+expect parse("new 4 50 0") == :new(4, 50, 0)
+
+expect parse(
+  each("new", "new 1", "new 5", "new 2 0", "new 2 51", "new 2 1 -1", "new 2 1 1 1")
+) fails Unreadable { .. }
+
+expect parse(each("dance", "join", "join 99999999999999999999", "map 1")) fails Unreadable { .. }
+
+test "any line is read or refused" (verb: Verb, rest: Text) {
+  _ = parse("{verb.name} {rest}") catch e {
+    expect e.message.is_ascii()
+    none
+  }
+}

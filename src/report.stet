@@ -1,0 +1,30 @@
+// What players are told about a game.
+import ./game { Game }
+import ./picture
+
+pub fn summary(id: Int, game: Game) -> Text {
+  setup = game.setup
+  seats = "{game.seated.size} of {setup.player_count} players"
+  "game {id}: {seats}, {setup.turns.with_noun("turn", "turns")} each, seed {setup.seed}"
+}
+
+pub fn board(game: Game) -> Text { picture.draw(game.desert, game.field) }
+
+// Says what the game is waiting for.
+pub fn status(game: Game) -> Text {
+  match game.stage {
+    :gathering => {
+      free_seats = game.setup.player_count - game.seated.size
+      "Waiting for {free_seats.with_noun("more player", "more players")}."
+    }
+    :building(turn, color) => {
+      pieces = game.pieces_left.with_noun("piece", "pieces")
+      "Turn {turn} of {game.setup.turns}: {color.name} may stand {pieces}."
+    }
+    :pushing => {
+      undecided = game.colors().filter(color => game.waits_for(color)).map(color => color.name)
+      "Time to push, in secret. Waiting for {undecided.join(", ")}."
+    }
+    :over => "The game is over."
+  }
+}
