@@ -1,6 +1,8 @@
 // The lines that a client may send.
 import ./desert { Seed }
+import ./field { Piece }
 import ./game { PlayerCount, TurnCount }
+import ./grid { Cell, Sides }
 
 const default_turns = 6
 
@@ -9,6 +11,8 @@ pub type Command =
   | games
   | new(player_count: PlayerCount, turns: TurnCount, seed: Seed?)
   | join(game: Int)
+  | stand(Cell, Piece)
+  | pass
   | map
   | leave
   | quit
@@ -17,6 +21,10 @@ table Verb | operands: Str            | purpose: Str {
   games    | ""                       | "list the games that need players"
   new      | "PLAYERS [TURNS [SEED]]" | "start a game for 2-4 players, of 1-50 turns each"
   join     | "GAME"                   | "take a seat in a game"
+  domino   | "CELL ENDS"              | "stand a domino, as in: domino I6 WE"
+  fork     | "CELL ENDS"              | "stand a fork, as in: fork I6 WNS"
+  crossing | "CELL"                   | "stand a crossing over a straight domino"
+  pass     | ""                       | "end your turn early"
   map      | ""                       | "show the map, and whose move it is"
   leave    | ""                       | "give up your seat"
   help     | ""                       | "show this list"
@@ -50,6 +58,10 @@ fn with_operands(verb: Verb, operands: [Str]) -> Command? {
     (:new, [players, ..]) if operands.size <= 3 =>
       parse_new(players, operands.get(1), operands.get(2))
     (:join, [number]) => :join(try number.to_int())
+    (:domino, [cell, ends]) => :stand(try Cell.parse(cell), :domino(try Sides.parse(ends)))
+    (:fork, [cell, ends]) => :stand(try Cell.parse(cell), :fork(try Sides.parse(ends)))
+    (:crossing, [cell]) => :stand(try Cell.parse(cell), :crossing)
+    (:pass, []) => :pass
     (:map, []) => :map
     (:leave, []) => :leave
     (:quit, []) => :quit
@@ -66,6 +78,8 @@ fn parse_new(players: Str, turns: Str?, seed: Str?) -> Command? {
 
 expect parse(" \t") is none
 expect parse("  NEW  3 ") == :new(3, 6, none)
+expect parse("Crossing h6") == :stand(grid.middle, :crossing)
+expect parse(each("domino H6", "domino P1 WE", "fork H6 WEE")) fails Unreadable { .. }
 expect parse("new 4 50 0") == :new(4, 50, 0)
 
 expect parse(

@@ -2,8 +2,9 @@
 // on a draft, so if it fails or panics, the state stays as it was and nobody is told anything.
 import shared_state { SharedState, Table, Tx, Visitor }
 import tasks
-import ./field { Color }
+import ./field { Color, Piece }
 import ./game { Game, Setup, Stage }
+import ./grid { Cell }
 import ./outbox { Outbox }
 import ./picture
 import ./report
@@ -128,6 +129,34 @@ fn Lobby.vacate(edit self, edit tx: Tx, seat: Seat) {
   before = room.game.stage
   room.game.leave(seat.color)
   @announce(edit tx, seat.game, before, "{seat.color.name} leaves.")
+}
+
+pub fn Lobby.stand(edit self, edit tx: Tx, client: ClientId, cell: Cell, piece: Piece) {
+  @make_move(edit tx, client, (game, color) => {
+    game.stand(color, cell, piece)
+    report.placement(color, cell, piece)
+  })
+}
+
+pub fn Lobby.pass(edit self, edit tx: Tx, client: ClientId) {
+  @make_move(edit tx, client, (game, color) => {
+    game.pass(color)
+    "{color.name} passes."
+  })
+}
+
+// `move` acts for the client's own color, and returns the news of what it did.
+fn Lobby.make_move<E>(
+  edit self,
+  edit tx: Tx,
+  client: ClientId,
+  move: fn(edit Game, Color) -> Text fails E,
+) {
+  seat = @seat_of(client)
+  edit game = @rooms.at_to_edit(seat.game).game
+  before = game.stage
+  news = move(edit game, seat.color)
+  @announce(edit tx, seat.game, before, news)
 }
 
 // Every change to a game ends here. Its players are told what happened, and what comes next.

@@ -90,3 +90,40 @@ test "a silent client is dropped from the lobby, but not from a seat" with scena
     expect send("ann", "leave\n") == "You left the game.\n"
   })
 }
+
+// Ann is red and Bo is blue, with one turn each. This map has oases at D4, K4, L8 and elsewhere.
+fn begin_game() {
+  _ = send("ann", "new 2 1 3\n")
+  _ = send("bo", "join 1\n")
+  _ = receive("ann")
+}
+
+test "players build in turn, and see each other's pieces" with scenarios {
+  with_server(() => {
+    begin_game()
+    expect send("bo", "domino I6 WE\n") == "error: it isn't your turn\n"
+    expect send("ann", "domino I6 NS\n").starts_with("error: one of its ends has to meet")
+
+    news = "red stands a domino at I6 EW.\nTurn 1 of 1: red may stand 2 pieces.\n"
+    expect send("ann", "domino i6 we\n") == news
+    expect receive("bo") == news
+
+    turn_end = send("ann", "fork H5 SEW\ndomino I5 WS\n")
+    expect turn_end.contains("-R1---R2")
+    expect turn_end.ends_with("Turn 1 of 1: blue may stand 3 pieces.\n")
+    expect receive("bo") == turn_end
+
+    expect send("bo", "crossing I6\n").starts_with("blue stands a crossing at I6.\n")
+    building_end = send("bo", "pass\n")
+    expect building_end.contains("-R1B-")
+    expect building_end.ends_with("Time to push, in secret. Waiting for red, blue.\n")
+  })
+}
+
+test "a game goes on without a player who drops out in their turn" with scenarios {
+  with_server(() => {
+    begin_game()
+    close("ann")
+    expect receive("bo").ends_with("Turn 1 of 1: blue may stand 3 pieces.\n")
+  })
+}

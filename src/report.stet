@@ -1,5 +1,7 @@
 // What players are told about a game.
+import ./field { Color, Piece }
 import ./game { Game }
+import ./grid { Cell }
 import ./picture
 
 pub fn summary(id: Int, game: Game) -> Text {
@@ -9,6 +11,14 @@ pub fn summary(id: Int, game: Game) -> Text {
 }
 
 pub fn board(game: Game) -> Text { picture.draw(game.desert, game.field) }
+
+pub fn placement(color: Color, cell: Cell, piece: Piece) -> Text {
+  match piece {
+    :domino(ends) => "{color.name} stands a domino at {cell.name()} {ends.letters()}."
+    :fork(ends) => "{color.name} stands a fork at {cell.name()} {ends.letters()}."
+    :crossing => "{color.name} stands a crossing at {cell.name()}."
+  }
+}
 
 // Says what the game is waiting for.
 pub fn status(game: Game) -> Text {

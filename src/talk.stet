@@ -4,6 +4,7 @@ import shared_state
 import tasks
 import server/listener
 import ./command
+import ./field
 import ./game { Setup }
 import ./lobby { ClientId, Shared, output_added }
 
@@ -47,6 +48,7 @@ pub fn handle_connection(edit connection: listener.Connection) {
         command.Unreadable(reason) => reason.message
         lobby.Mistake(reason) => reason.message
         game.Refusal(reason) => reason.message
+        field.Misfit(reason) => reason.message
       }
 
       tell(session.client, "error: {message}")
@@ -64,6 +66,8 @@ fn obey(client: ClientId, line: Str) {
       state.open(edit tx, client, setup)
     }
     :join(id) => state.join(edit tx, client, id)
+    :stand(cell, piece) => state.stand(edit tx, client, cell, piece)
+    :pass => state.pass(edit tx, client)
     :map => state.tell(edit tx, client, state.view(client))
     :leave => state.leave(edit tx, client)
     :quit => state.dismiss(client, "Goodbye.")
