@@ -46,6 +46,14 @@ pub fn water_of(awards: [Award], color: Color) -> Int {
   awards.sum(won => if won.winners.has(color) { won.share() } else { 0 })
 }
 
+// Returns the colors with the most water, or none of them if nobody has any.
+pub fn leaders(awards: [Award]) -> List<Color> {
+  Color.all.filter(color => {
+    water = water_of(awards, color)
+    water > 0 and Color.all.all(other => water_of(awards, other) <= water)
+  })
+}
+
 data Arrival { color: Color, tick: Int }
 
 fn arrivals_at(desert: Desert, field: Field, hits: Hits, oasis: Cell) -> List<Arrival> {

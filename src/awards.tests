@@ -38,3 +38,11 @@ test "two dominoes of one color in a tie get one share" {
   awards = awards_after(ring.replace("green", "red"), "I6 E, J5 S, K6 W")
   expect Color.all.map(color => water_of(awards, color)) == [6, 6, 0, 0]
 }
+
+test "the most water wins, and equal leaders share the win" {
+  alone = Award { oasis: cell("B2"), tick: 1, winners: [:green] }
+  split = Award { oasis: cell("J6"), tick: 1, winners: [:red, :blue] }
+  expect leaders([]) == []
+  expect leaders([split]) == [:red, :blue]
+  expect leaders([split, alone]) == [:green]
+}

@@ -2,7 +2,7 @@
 import ./desert { Seed }
 import ./field { Piece }
 import ./game { PlayerCount, TurnCount }
-import ./grid { Cell, Sides }
+import ./grid { Cell, Side, Sides }
 
 const default_turns = 6
 
@@ -13,6 +13,7 @@ pub type Command =
   | join(game: Int)
   | stand(Cell, Piece)
   | pass
+  | push(Cell, toward: Side)
   | map
   | leave
   | quit
@@ -25,6 +26,7 @@ table Verb | operands: Str            | purpose: Str {
   fork     | "CELL ENDS"              | "stand a fork, as in: fork I6 WNS"
   crossing | "CELL"                   | "stand a crossing over a straight domino"
   pass     | ""                       | "end your turn early"
+  push     | "CELL SIDE"              | "choose your secret push, as in: push I6 E"
   map      | ""                       | "show the map, and whose move it is"
   leave    | ""                       | "give up your seat"
   help     | ""                       | "show this list"
@@ -62,6 +64,7 @@ fn with_operands(verb: Verb, operands: [Str]) -> Command? {
     (:fork, [cell, ends]) => :stand(try Cell.parse(cell), :fork(try Sides.parse(ends)))
     (:crossing, [cell]) => :stand(try Cell.parse(cell), :crossing)
     (:pass, []) => :pass
+    (:push, [cell, side]) => :push(try Cell.parse(cell), try Side.parse(side))
     (:map, []) => :map
     (:leave, []) => :leave
     (:quit, []) => :quit
@@ -79,7 +82,7 @@ fn parse_new(players: Str, turns: Str?, seed: Str?) -> Command? {
 expect parse(" \t") is none
 expect parse("  NEW  3 ") == :new(3, 6, none)
 expect parse("Crossing h6") == :stand(grid.middle, :crossing)
-expect parse(each("domino H6", "domino P1 WE", "fork H6 WEE")) fails Unreadable { .. }
+expect parse(each("domino H6", "domino P1 WE", "fork H6 WEE", "push H6 NE")) fails Unreadable { .. }
 expect parse("new 4 50 0") == :new(4, 50, 0)
 
 expect parse(

@@ -17,6 +17,10 @@ pub table Side.opposite(self) -> Side {
   :west  => :east
 }
 
+pub fn Side.parse(word: Str) -> Side? {
+  Side.all.first_where(side => side.letter.equals_no_case_ascii(word))
+}
+
 pub type Column = Int where 0 <= it < column_count
 pub type Row = Int where 0 <= it < row_count
 

@@ -4,9 +4,10 @@ import shared_state { SharedState, Table, Tx, Visitor }
 import tasks
 import ./field { Color, Piece }
 import ./game { Game, Setup, Stage }
-import ./grid { Cell }
+import ./grid { Cell, Side }
 import ./outbox { Outbox }
 import ./picture
+import ./replay { Frame }
 import ./report
 
 const max_games_listed = 50
@@ -145,6 +146,13 @@ pub fn Lobby.pass(edit self, edit tx: Tx, client: ClientId) {
   })
 }
 
+pub fn Lobby.push(edit self, edit tx: Tx, client: ClientId, cell: Cell, toward: Side) {
+  @make_move(edit tx, client, (game, color) => {
+    game.choose_push(color, cell, toward)
+    "{color.name} has chosen a push."
+  })
+}
+
 // `move` acts for the client's own color, and returns the news of what it did.
 fn Lobby.make_move<E>(
   edit self,
@@ -163,7 +171,16 @@ fn Lobby.make_move<E>(
 fn Lobby.announce(edit self, edit tx: Tx, id: GameId, before: Stage, news: Str) {
   @tell_room(edit tx, id, news)
   game = @rooms.at(id).game
+  if replay.frames(game) is some(frames) { return @finish(edit tx, id, frames) }
+
   if game.stage != before { @tell_room(edit tx, id, report.board(game)) }
   if game.stage != before and before is :gathering { @tell_room(edit tx, id, picture.legend) }
   @tell_room(edit tx, id, report.status(game))
+}
+
+// Shows the collapse to a game's players, who are then free to join another.
+fn Lobby.finish(edit self, edit tx: Tx, id: GameId, frames: [Frame]) {
+  for frame in frames { @tell_room(edit tx, id, frame.lines) }
+  for member in @rooms.at(id).members.values() { @clients.at_to_edit(member).seat = none }
+  @rooms.remove(id)
 }

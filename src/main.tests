@@ -1,7 +1,7 @@
 // These tests run the real main on a simulated network and clock, so a wait takes no time and a
 // race can be repeated.
 import tasks
-import server/scenarios { checkpoint, close, send_sigterm, wait, write_bytes }
+import server/scenarios { checkpoint, close, send_sigterm, wait, write_bytes, write_bytes_until }
 
 fn with_server(scenario: fn()) {
   scenarios.run(main, settings: ["--listen", "127.0.0.1:8090"], scenario)
@@ -125,5 +125,82 @@ test "a game goes on without a player who drops out in their turn" with scenario
     begin_game()
     close("ann")
     expect receive("bo").ends_with("Turn 1 of 1: blue may stand 3 pieces.\n")
+  })
+}
+
+// Red builds most of the way to the oasis at K4, and Blue finishes the line from two sides.
+fn build_to_an_oasis() {
+  begin_game()
+  _ = send("ann", "domino I6 WE\ndomino J6 WN\ndomino J5 SE\n")
+  _ = send("bo", "domino K5 WN\nfork J5 SEN\ndomino J4 SE\n")
+  _ = receive("ann")
+}
+
+// Sends text, and returns all that arrives until the end of the game.
+fn watch(connection: Str, text: Str = "") -> Text {
+  write_bytes_until(connection, text, 5m, reply => reply.contains("Game over")).bytes().utf8_lossy()
+}
+
+test "a whole game is played, and its players can start another" with scenarios {
+  with_server(() => {
+    build_to_an_oasis()
+    expect send("ann", "push H6 E\n").ends_with("Waiting for blue.\n")
+    expect send("ann", "push I6 E\n") == "error: you've already chosen your push\n"
+    _ = receive("bo")
+
+    ending = watch("bo", "push I6 E\n")
+    expect ending.starts_with("""
+      blue has chosen a push.
+      red pushes H6 E.
+      blue pushes I6 E.
+      tick 0: hub H6 falls E, red I6 falls E
+      tick 5: red J6 falls N
+      tick 10: red J5 falls NE
+      tick 11: blue K5 falls N
+      tick 13: blue J4 falls E
+      tick 15: blue WINS the oasis at K4
+
+      """)
+    expect ending.ends_with("Water: red 0, blue 12.\nGame over: blue wins.\n")
+    expect watch("ann") == ending
+    expect send("ann", "new 2\n").contains("red joins game 2")
+  })
+}
+
+// Returns all that Bo can see once Ann has chosen this push.
+fn view_after(push: Str) -> Text {
+  var seen = ""
+  with_server(() => {
+    build_to_an_oasis()
+    expect send("ann", "push {push}\n").starts_with("red has chosen a push.")
+    seen = send("bo", "map\ngames\npass\ndomino G6 WE\npush A1 E\n")
+  })
+
+  seen
+}
+
+test "a player sees the same whatever another has pushed" with scenarios {
+  expect view_after("H6 W") == view_after("K5 N")
+}
+
+test "pushes that are sent at once both count, and the collapse is played once" with scenarios {
+  with_server(() => {
+    build_to_an_oasis()
+    moves = [("ann", "push I6 E\n"), ("bo", "push J5 S\n")]
+    endings = simulate(only: [], () => tasks.map(moves, ((name, line)) => watch(name, line)))
+    expect endings[0] == endings[1]
+    expect endings[0].count("tick 0: red J5 falls S, red I6 falls E\n") == 1
+    expect endings[0].ends_with("Game over: nobody reached an oasis.\n")
+  })
+}
+
+test "the collapse doesn't wait for a player who drops out before pushing" with scenarios {
+  with_server(() => {
+    build_to_an_oasis()
+    _ = send("ann", "push J4 E\n")
+    close("bo")
+    ending = watch("ann")
+    expect ending.starts_with("blue leaves.\nred pushes J4 E.\nblue makes no push.\n")
+    expect ending.ends_with("Game over: blue wins.\n")
   })
 }

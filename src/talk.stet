@@ -68,6 +68,7 @@ fn obey(client: ClientId, line: Str) {
     :join(id) => state.join(edit tx, client, id)
     :stand(cell, piece) => state.stand(edit tx, client, cell, piece)
     :pass => state.pass(edit tx, client)
+    :push(cell, toward) => state.push(edit tx, client, cell, toward)
     :map => state.tell(edit tx, client, state.view(client))
     :leave => state.leave(edit tx, client)
     :quit => state.dismiss(client, "Goodbye.")

@@ -1,0 +1,64 @@
+// Tells the end of a game: the pushes, the collapse tick by tick, and the scores.
+import ./awards { Award }
+import ./collapse { Hit, Hits, Push }
+import ./field { Color, Field, Spot }
+import ./game { Game }
+import ./picture
+
+// What players are shown at one tick.
+pub data Frame { tick: Int, lines: Text }
+
+// Returns the frames in order, or none if the game isn't over.
+pub fn frames(game: Game) -> List<Frame>? {
+  pushes = try game.revealed_pushes()
+  hits = collapse.play(game.desert, game.field, pushes.values())
+  won = awards.award_all(game.desert, game.field, hits)
+  ticks = Set.of(hits.map((_, hit) => hit.tick) + won.map(award => award.tick)).keys().sorted()
+
+  reveal_lines = game.colors().map(color => push_line(color, pushes.get(color)))
+  var all: List<Frame> = [Frame { tick: 0, lines: reveal_lines.join("\n") }]
+  spots = game.field.spots()
+  for tick in ticks {
+    falls = spots
+      .filter(spot => hits.get(spot)?.tick == tick)
+      .map(spot => fall(game.field, spot, hits[spot]))
+    arrivals = won.filter(award => award.tick == tick).map(award => arrival(award))
+    all.push(Frame { tick, lines: "tick {tick}: {(falls + arrivals).join(", ")}" })
+  }
+
+  all.push(Frame { tick: all[all.size - 1].tick, lines: ending(game, hits, won) })
+  all
+}
+
+fn push_line(color: Color, choice: Push?) -> Text {
+  push = choice else return "{color.name} makes no push."
+  "{color.name} pushes {push.spot.cell.name()} {push.toward.letter}."
+}
+
+fn fall(field: Field, spot: Spot, hit: Hit) -> Text {
+  domino = "{field.dominoes[spot].owner?.name else "hub"} {spot.cell.name()}"
+  if hit.is_jam() { "{domino} jams" } else { "{domino} falls {hit.toward.letters()}" }
+}
+
+fn arrival(award: Award) -> Text {
+  verb = if award.winners.size == 1 { "WINS" } else { "SHARE" }
+  "{names(award.winners)} {verb} the oasis at {award.oasis.name()}"
+}
+
+fn names(colors: [Color]) -> Text { colors.map(color => color.name).join(" and ") }
+
+fn ending(game: Game, hits: Hits, won: [Award]) -> Text {
+  scores = game.colors().map(color => "{color.name} {awards.water_of(won, color)}")
+  verdict = match awards.leaders(won) {
+    [] => "nobody reached an oasis."
+    [winner] => "{winner.name} wins."
+    tied => "{names(tied)} share the win."
+  }
+
+  """
+    {picture.draw(game.desert, game.field, hits, won)}
+    {picture.aftermath_legend}
+    Water: {scores.join(", ")}.
+    Game over: {verdict}
+    """
+}
