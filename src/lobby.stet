@@ -65,8 +65,8 @@ pub fn Lobby.take_output(edit self, client: ClientId) -> Outbox {
   replace(edit @clients.at_to_edit(client).outbox, Outbox())
 }
 
-pub fn Lobby.tell(edit self, edit tx: Tx, client: ClientId, lines: Str) {
-  @clients.at_to_edit(client).outbox.add(lines)
+pub fn Lobby.tell(edit self, edit tx: Tx, client: ClientId, lines: Str, pause_ticks: Int = 0) {
+  @clients.at_to_edit(client).outbox.add(lines, pause_ticks)
   tx.wake_all(output_added.derive(client))
 }
 
@@ -75,8 +75,8 @@ pub fn Lobby.dismiss(edit self, client: ClientId, farewell: Str) {
   @clients.at_to_edit(client).outbox.end_with(farewell)
 }
 
-fn Lobby.tell_room(edit self, edit tx: Tx, id: GameId, lines: Str) {
-  for member in @rooms.at(id).members.values() { @tell(edit tx, member, lines) }
+fn Lobby.tell_room(edit self, edit tx: Tx, id: GameId, lines: Str, pause_ticks: Int = 0) {
+  for member in @rooms.at(id).members.values() { @tell(edit tx, member, lines, pause_ticks) }
 }
 
 pub fn Lobby.is_seated(self, client: ClientId) -> Bool { @clients.at(client).seat is not none }
@@ -180,7 +180,12 @@ fn Lobby.announce(edit self, edit tx: Tx, id: GameId, before: Stage, news: Str) 
 
 // Shows the collapse to a game's players, who are then free to join another.
 fn Lobby.finish(edit self, edit tx: Tx, id: GameId, frames: [Frame]) {
-  for frame in frames { @tell_room(edit tx, id, frame.lines) }
+  var shown_tick = 0
+  for frame in frames {
+    @tell_room(edit tx, id, frame.lines, frame.tick - shown_tick)
+    shown_tick = frame.tick
+  }
+
   for member in @rooms.at(id).members.values() { @clients.at_to_edit(member).seat = none }
   @rooms.remove(id)
 }

@@ -9,19 +9,20 @@ import ./talk
 
 // Serves Dominoes Across the Dunes.
 data Options is cli.Cli {
-  listen: net.Address,  // where players connect
+  listen: net.Address,     // where players connect
+  tick: Duration = 250ms,  // how long each tick of a collapse is shown
 }
 
 // The exit code is 2 for a bad option, and 1 for any other failure.
 fn main() {
-  Options { listen: address } = cli.read<Options>("dunes")
+  Options { listen: address, tick } = cli.read<Options>("dunes")
   with Shared = lobby.new() {
     has_listened = listener.serve(
       address.host,
       address.port,
       talk.options,
       port => Console.line("listening on {address.line_with_port(port)}"),
-      connection => talk.handle_connection(edit connection),
+      connection => talk.handle_connection(edit connection, tick),
       talk.send_goodbye,
     )
     if not has_listened { tasks.quit(1) }

@@ -167,6 +167,31 @@ test "a whole game is played, and its players can start another" with scenarios 
   })
 }
 
+test "the collapse is played at four ticks a second, and other clients carry on" with scenarios {
+  with_server(() => {
+    build_to_an_oasis()
+    _ = send("ann", "push H6 E\n")
+    since = checkpoint()
+    expect send("bo", "push I6 E\ngames\n").ends_with("tick 0: hub H6 falls E, red I6 falls E\n")
+    expect send("cy", "new 2 6 9\n").contains("red joins game 2")
+
+    expect watch("bo")
+      .ends_with("Game over: blue wins.\ngame 2: 1 of 2 players, 6 turns each, seed 9\n")
+    elapsed_ms = checkpoint().at - since.at
+    expect 15 * 250 <= elapsed_ms < 16 * 250
+  })
+}
+
+test "a shutdown hurries a collapse, so that its players learn who won" with scenarios {
+  with_server(() => {
+    build_to_an_oasis()
+    _ = send("ann", "push H6 E\n")
+    _ = send("bo", "push H6 E\n")
+    send_sigterm()
+    expect watch("bo").contains("Game over: blue wins.\n")
+  })
+}
+
 // Returns all that Bo can see once Ann has chosen this push.
 fn view_after(push: Str) -> Text {
   var seen = ""

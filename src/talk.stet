@@ -7,6 +7,7 @@ import ./command
 import ./field
 import ./game { Setup }
 import ./lobby { ClientId, Shared, output_added }
+import ./outbox { Message }
 
 const max_line_size = 256
 const random_seed_count = 1_000_000  // few enough digits to pass on to a friend
@@ -32,12 +33,12 @@ fn tell(client: ClientId, lines: Str) {
   shared_state.change(Shared, (state, tx) => state.tell(edit tx, client, lines))
 }
 
-pub fn handle_connection(edit connection: listener.Connection) {
+pub fn handle_connection(edit connection: listener.Connection, tick: Duration) {
   session = Session { client: shared_state.change(Shared, (state, _) => state.connect()) }
   tell(session.client, greeting)
   loop {
     outbox = shared_state.change(Shared, (state, _) => state.take_output(session.client))
-    connection.send(outbox.text)
+    for message in outbox.messages { deliver(edit connection, message, tick) }
     if outbox.is_last { return }
 
     line = next_line(edit connection, session.client) else continue
@@ -54,6 +55,17 @@ pub fn handle_connection(edit connection: listener.Connection) {
       tell(session.client, "error: {message}")
     }
   }
+}
+
+// No line is read during a pause, so a command that's typed during a collapse runs after it.
+fn deliver(edit connection: listener.Connection, message: Message, tick: Duration) {
+  for _ in 0..message.pause_ticks {
+    if listener.is_draining() { break }
+    connection.flush()
+    _ = tasks.sleep(tick)
+  }
+
+  connection.send(message.text)
 }
 
 fn obey(client: ClientId, line: Str) {
