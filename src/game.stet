@@ -66,13 +66,15 @@ pub fn Game.leave(edit self, color: Color) {
   }
 }
 
-pub fn Game.waits_for(self, color: Color) -> Bool {
+fn Game.waits_for(self, color: Color) -> Bool {
   match @stage {
     :building(_, builder) => builder == color
     :pushing => @seated.has(color) and not @pushes.has(color)
     :gathering | :over => false
   }
 }
+
+pub fn Game.awaited(self) -> List<Color> { @colors().filter(color => @waits_for(color)) }
 
 pub fn Game.stand(edit self, color: Color, cell: Cell, piece: Piece) {
   // Nobody builds out of turn, and a move that's refused costs nothing.
@@ -135,6 +137,15 @@ pub fn Game.choose_push(edit self, color: Color, cell: Cell, toward: Side) fails
   spot = @field.spot_with_end(cell, toward) else fail Refusal.no_such_end
   @pushes[color] = Push { spot, toward }
   @end_if_all_have_chosen()
+}
+
+// Moves on without those whom the game is waiting for. They lose the rest of a turn, or their push.
+pub fn Game.stop_waiting(edit self) {
+  match @stage {
+    :building(turn, color) => @begin_turn(turn, Int(color) + 1)
+    :pushing => @stage = :over
+    :gathering | :over => {}
+  }
 }
 
 fn Game.end_if_all_have_chosen(edit self) {

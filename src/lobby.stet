@@ -23,7 +23,11 @@ data Seat { game: GameId, color: Color }
 data Client { outbox: Outbox = Outbox(), seat: Seat? = none }
 
 // A room is removed when its last member leaves, so there are never more rooms than clients.
-data Room { game: Game, members: Map<Color, ClientId> = Map() }
+data Room {
+  game: Game,
+  members: Map<Color, ClientId> = Map(),
+  deadline: MonotonicTime? = none,  // when the turn, or the time to push, runs out
+}
 
 pub table Mistake | message: Str {
   already_seated  | "you're already in a game"
@@ -32,6 +36,7 @@ pub table Mistake | message: Str {
 }
 
 pub type Lobby {
+  move_time: Duration,
   clients: Table<ClientId, Client> = Table(),
   rooms: Table<GameId, Room> = Table(),
   last_client: ClientId = 0,
@@ -43,7 +48,9 @@ fn Lobby.visit_tables(edit self, edit visitor: Visitor) {
   @rooms.visit(edit visitor)
 }
 
-pub fn new() -> SharedState<Lobby> { shared_state.new(Lobby {}, Lobby.visit_tables) }
+pub fn new(move_time: Duration) -> SharedState<Lobby> {
+  shared_state.new(Lobby { move_time }, Lobby.visit_tables)
+}
 
 pub fn Lobby.connect(edit self) -> ClientId {
   @last_client += 1
@@ -167,14 +174,49 @@ fn Lobby.make_move<E>(
   @announce(edit tx, seat.game, before, news)
 }
 
+// Runs for as long as the server does, so that a silent player can't hold up a game.
+pub fn enforce_deadlines() {
+  while tasks.sleep(1s) is :woke {
+    now = Clock.monotonic()
+    late =
+      shared_state.read(Shared, state => state.rooms.keys_where((_, room) => room.is_late(now)))
+    for id in late {
+      tasks.isolated(() => {
+        shared_state.change(Shared, (state, tx) => state.move_on_if_late(edit tx, id, now))
+      }) catch why {
+        Log.line("game {id} couldn't move on: {why}")
+      }
+    }
+  }
+}
+
+fn Room.is_late(self, now: MonotonicTime) -> Bool { @deadline is some(end) and end <= now }
+
+// A player may have moved, or the game may have ended, since it was found to be late.
+fn Lobby.move_on_if_late(edit self, edit tx: Tx, id: GameId, now: MonotonicTime) {
+  edit room = @rooms.get_to_edit(id) else return
+  if not room.is_late(now) { return }
+
+  before = room.game.stage
+  news = "Time is up for {report.awaited(room.game)}."
+  room.game.stop_waiting()
+  @announce(edit tx, id, before, news)
+}
+
 // Every change to a game ends here. Its players are told what happened, and what comes next.
 fn Lobby.announce(edit self, edit tx: Tx, id: GameId, before: Stage, news: Str) {
   @tell_room(edit tx, id, news)
   game = @rooms.at(id).game
   if replay.frames(game) is some(frames) { return @finish(edit tx, id, frames) }
 
-  if game.stage != before { @tell_room(edit tx, id, report.board(game)) }
-  if game.stage != before and before is :gathering { @tell_room(edit tx, id, picture.legend) }
+  if game.stage != before {
+    @rooms.at_to_edit(id).deadline = Clock.monotonic() + @move_time
+    @tell_room(edit tx, id, report.board(game))
+    if before is :gathering {
+      @tell_room(edit tx, id, "{picture.legend}\nYou have {@move_time} for each turn, and to push.")
+    }
+  }
+
   @tell_room(edit tx, id, report.status(game))
 }
 

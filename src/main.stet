@@ -7,16 +7,19 @@ import server/listener
 import ./lobby { Shared }
 import ./talk
 
+type MoveTime = Duration where it >= 1s, "has to be at least 1s"
+
 // Serves Dominoes Across the Dunes.
 data Options is cli.Cli {
-  listen: net.Address,     // where players connect
-  tick: Duration = 250ms,  // how long each tick of a collapse is shown
+  listen: net.Address,       // where players connect
+  tick: Duration = 250ms,    // how long each tick of a collapse is shown
+  move_time: MoveTime = 5m,  // how long a player has for a turn, or to push
 }
 
 // The exit code is 2 for a bad option, and 1 for any other failure.
 fn main() {
-  Options { listen: address, tick } = cli.read<Options>("dunes")
-  with Shared = lobby.new() {
+  Options { listen: address, tick, move_time } = cli.read<Options>("dunes")
+  with Shared = lobby.new(move_time) {
     has_listened = listener.serve(
       address.host,
       address.port,
@@ -24,6 +27,7 @@ fn main() {
       port => Console.line("listening on {address.line_with_port(port)}"),
       connection => talk.handle_connection(edit connection, tick),
       talk.send_goodbye,
+      background: lobby.enforce_deadlines,
     )
     if not has_listened { tasks.quit(1) }
   }

@@ -229,3 +229,24 @@ test "the collapse doesn't wait for a player who drops out before pushing" with 
     expect ending.ends_with("Game over: blue wins.\n")
   })
 }
+
+test "a silent player loses the rest of their turn, and then their push" with scenarios {
+  with_server(() => {
+    begin_game()
+    wait(4m)
+    _ = send("ann", "domino I6 WE\n")
+    wait(55s)
+    expect receive("ann") == ""
+    wait(5s)
+    news = receive("ann")
+    expect news.starts_with("Time is up for red.\n")
+    expect news.ends_with("blue may stand 3 pieces.\n")
+
+    // Each turn has its own five minutes.
+    wait(290s)
+    expect send("bo", "pass\npush H6 E\n").ends_with("Waiting for red.\n")
+    wait(290s)
+    expect receive("bo") == ""
+    expect watch("bo").starts_with("Time is up for red.\nred makes no push.\nblue pushes H6 E.\n")
+  })
+}

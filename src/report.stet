@@ -20,6 +20,9 @@ pub fn placement(color: Color, cell: Cell, piece: Piece) -> Text {
   }
 }
 
+// Names the players who have to move.
+pub fn awaited(game: Game) -> Text { game.awaited().map(color => color.name).join(", ") }
+
 // Says what the game is waiting for.
 pub fn status(game: Game) -> Text {
   match game.stage {
@@ -31,10 +34,7 @@ pub fn status(game: Game) -> Text {
       pieces = game.pieces_left.with_noun("piece", "pieces")
       "Turn {turn} of {game.setup.turns}: {color.name} may stand {pieces}."
     }
-    :pushing => {
-      undecided = game.colors().filter(color => game.waits_for(color)).map(color => color.name)
-      "Time to push, in secret. Waiting for {undecided.join(", ")}."
-    }
+    :pushing => "Time to push, in secret. Waiting for {awaited(game)}."
     :over => "The game is over."
   }
 }
