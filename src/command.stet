@@ -8,6 +8,7 @@ const default_turns = 6
 
 pub type Command =
   | help
+  | rules
   | games
   | new(player_count: PlayerCount, turns: TurnCount, seed: Seed?)
   | join(game: Int)
@@ -29,6 +30,7 @@ table Verb | operands: Str            | purpose: Str {
   push     | "CELL SIDE"              | "choose your secret push, as in: push I6 E"
   map      | ""                       | "show the map, and whose move it is"
   leave    | ""                       | "give up your seat"
+  rules    | ""                       | "explain the game"
   help     | ""                       | "show this list"
   quit     | ""                       | "disconnect"
 }
@@ -56,6 +58,7 @@ pub fn parse(line: Str) -> Command? fails Unreadable {
 fn with_operands(verb: Verb, operands: [Str]) -> Command? {
   match (verb, operands) {
     (:help, []) => :help
+    (:rules, []) => :rules
     (:games, []) => :games
     (:new, [players, ..]) if operands.size <= 3 =>
       parse_new(players, operands.get(1), operands.get(2))

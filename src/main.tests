@@ -250,3 +250,11 @@ test "a silent player loses the rest of their turn, and then their push" with sc
     expect watch("bo").starts_with("Time is up for red.\nred makes no push.\nblue pushes H6 E.\n")
   })
 }
+
+test "the rules and the commands are explained in 80 columns" with scenarios {
+  with_server(() => {
+    text = send("ann", "rules\nhelp\n")
+    expect text.contains("An exact tie is shared.") and text.contains("push CELL SIDE")
+    expect text.lines().all(line => line.size <= 80)
+  })
+}

@@ -12,7 +12,8 @@ import ./outbox { Message }
 const max_line_size = 256
 const random_seed_count = 1_000_000  // few enough digits to pass on to a friend
 const lobby_idle_timeout = 30m
-const greeting = "Welcome to Dominoes Across the Dunes. Try: help, games or new 2"
+const rules: Str = embed "rules.txt"
+const greeting = "Welcome to Dominoes Across the Dunes. Try: rules, help, games or new 2"
 
 pub const options: listener.Options = listener.Options {
   idle_timeout: lobby_idle_timeout,
@@ -72,6 +73,7 @@ fn obey(client: ClientId, line: Str) {
   request = command.parse(line) else return
   shared_state.change(Shared, (state, tx) => match request {
     :help => state.tell(edit tx, client, command.help())
+    :rules => state.tell(edit tx, client, rules.trim_end())
     :games => state.tell(edit tx, client, state.open_games())
     :new(player_count, turns, seed) => {
       setup = Setup { player_count, turns, seed: seed else Random.below(random_seed_count) }
