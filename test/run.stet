@@ -1,23 +1,124 @@
-// Tries the built server over real sockets. PROGRAM is its path, and PORT is a free port.
+// Plays the largest games through the built server, many at once and over real sockets. Each has
+// four players and fifty turns, and goes on until no piece fits on the map.
+//
+// PROGRAM is the server's path, and PORT is a free port.
 import exec
 import net
+import random
 import settings
+import tasks
 import unix
+import server/listener
+import /src/collapse { Push }
+import /src/desert { Seed }
+import /src/field { Field, Spot }
+import /src/grid { Sides }
+
+const game_count = 25
+const player_count = 4
+const turn_count = 50
 
 fn main() {
   program = Env.get("PROGRAM") else panic("PROGRAM isn't set")
   port = settings.port("PORT") else panic("PORT isn't set")
-  command = exec.any_program(program, ["--listen", "127.0.0.1:{port}"])
+  command = exec.any_program(program, ["--listen", "127.0.0.1:{port}", "--tick", "1ms"])
   :started(server) = exec.start(command, exec.Start { output: :pipe, error: :inherit })
     else panic("the server didn't start")
   if Exec.stream(server, :output)?.next() is none { panic("the server didn't start") }
 
-  client = net.connect("127.0.0.1", port)
-  if not (client.next() else []).starts_with("Welcome") { panic("no greeting") }
+  _ = tasks.map_index(game_count, seed => play_game(port, seed))
 
   // On Windows, :term is a kill.
   stopped = exec.stop(server, :term, 10s)
   if stopped is not :exited(0) and Process.system() is not :windows {
     panic("the server didn't stop cleanly")
+  }
+}
+
+fn play_game(port: net.Port, seed: Seed) {
+  map = desert.generate(seed)
+  var standing = Field()
+  var moves = fill(edit standing, map, seed).reversed()
+  if moves.size < 250 { panic("the map isn't full") }
+
+  sockets = List.filled_by(player_count, _ => net.connect("127.0.0.1", port))
+  var players = sockets.map(socket => listener.wrap_outgoing(socket.id(), 60s))
+  send(edit players[0], "new {player_count} {turn_count} {seed}")
+  joined = read_through(edit players[0], "red joins game ")
+  id = joined.lines().last()?.words().get(3)?.trim_suffix(":") else panic("no game number")
+  for seat in 1..player_count {
+    send(edit players[seat], "join {id}")
+    _ = read_through(edit players[seat], "You are ")
+  }
+
+  for turn in 1..=turn_count {
+    for seat in 0..player_count {
+      prompt = "Turn {turn} of {turn_count}: {field.Color.all[seat].name} may stand 3"
+      for edit player in players { _ = read_through(edit player, prompt) }
+      for _ in 0..3 {
+        move = moves.pop() else "pass"
+        send(edit players[seat], move)
+        if move == "pass" { break }
+      }
+    }
+  }
+
+  for edit player in players { _ = read_through(edit player, "Time to push") }
+  for edit player in players { send(edit player, "push H6 N") }
+
+  var endings = List<Text>()
+  for edit player in players { endings.push(read_through(edit player, "Game over: ")) }
+  if endings.any(ending => ending != endings[0]) { panic("the players saw different endings") }
+
+  hits = collapse.play(map, standing, [Push { spot: Spot { cell: grid.middle }, toward: :north }])
+  shown_count = endings[0].count(" falls ") + endings[0].count(" jams")
+  if shown_count != hits.size { panic("the players didn't see the whole collapse") }
+}
+
+// Returns the moves that it made. To make as many as it can, it only turns to a fork when nothing
+// else fits.
+fn fill(edit standing: Field, map: desert.Desert, seed: Seed) -> List<Text> {
+  var rng = random.new(seed), moves = List<Text>()
+  loop {
+    shapes = ["X"]
+      + rng.sample(["WE", "NS", "NE", "NW", "SE", "SW"], 6)
+      + rng.sample(["NES", "NEW", "NSW", "ESW"], 4)
+    move = stand_any(edit standing, map, shapes) else return moves
+    moves.push(move)
+  }
+}
+
+fn stand_any(edit standing: Field, map: desert.Desert, shapes: [Str]) -> Text? {
+  cells = grid.all_cells()
+  for shape in shapes {
+    for cell in cells {
+      (piece, move) = piece_and_move(shape, cell)
+      standing.stand(map, :red, cell, piece) catch _ { continue }
+      return move
+    }
+  }
+
+  none
+}
+
+fn piece_and_move(shape: Str, cell: grid.Cell) -> (field.Piece, Text) {
+  ends = Sides.parse(shape) else return (:crossing, "crossing {cell.name()}")
+  if ends.count() == 2 { return (:domino(ends), "domino {cell.name()} {shape}") }
+  (:fork(ends), "fork {cell.name()} {shape}")
+}
+
+fn send(edit player: listener.Connection, line: Str) {
+  player.send("{line}\n")
+  player.flush()
+}
+
+// Returns the lines up to and including the first that starts with `prefix`.
+fn read_through(edit player: listener.Connection, prefix: Str) -> Text {
+  var text = ""
+  loop {
+    line = player.read_line(1 << 16).utf8_lossy()
+    if line.starts_with("error") { panic("the server refused a move") }
+    text.add("{line}\n")
+    if line.starts_with(prefix) { return text }
   }
 }
