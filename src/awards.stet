@@ -33,6 +33,11 @@ pub fn award(desert: Desert, field: Field, hits: Hits, oasis: Cell) -> Award? {
     }
   }
 
+  // Nobody gets two shares of one oasis.
+  claim if result is some(won) {
+    every color: Color { won.winners.count(winner => winner == color) <= 1 }
+  }
+
   arrivals = arrivals_at(desert, field, hits, oasis)
   tick = (try arrivals.min_by(arrival => arrival.tick)).tick
   Award { oasis, tick, winners: Color.all.filter(color => arrivals.has(Arrival { color, tick })) }
