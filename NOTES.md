@@ -15,3 +15,19 @@
 5. Nobody learns my push until everyone has chosen.
 6. Nobody builds out of turn or apart from the field, and nobody takes away a domino that I stood.
 7. A player who drops out or goes silent can't hold up my game for good.
+
+## Other rules that a player would notice
+The game's own rules are in src/rules.txt, which README.md links to.
+- The map is 15 by 11, with seven oases. Each is off the edge, at least five steps from the hub, and at least four from the others.
+- Nothing stands in an oasis, and a wave ends there. An end may point at nothing, or off the map.
+- The hub is nobody's. It has four ends, and can be pushed like any fork.
+- At a crossing, the side in a push says which of its two dominoes is meant. Neither can become a fork.
+- Pushes of one domino in the same direction count as one.
+- A game begins when its last seat is taken. Seats fill, and turns go, in the order red, blue, green, yellow.
+- A player who leaves or disconnects can't return to a game that has begun. Their turns are skipped, but their dominoes, and a push that they had chosen, stay and can still win. A game ends unscored when its last player leaves.
+- A player whose time is up loses the rest of that turn, or their push, and keeps their seat.
+- Players with equal water share the win. If no oasis is reached, nobody wins.
+- A command that's typed during a collapse runs after it. A shutdown plays the rest of a collapse at once, and loses the games that aren't over.
+- Commands ignore case. A refused one gets a line that begins with `error:`, and the connection stays open. A line can have up to 256 bytes.
+- `games` lists the newest 50 games that need players. Anyone who can connect may join one.
+- A client is disconnected after 30 minutes of silence outside a game, or when it's 64 KB behind in reading.
