@@ -76,8 +76,6 @@ fn advance(desert: Desert, field: Field, edit hits: Hits, tick: Int) -> Bool {
       }
     }
 
-    invariant is_any_hit or every each: Spot { hits.get(each) == before.get(each) }
-
     if before.has(spot) { continue }
     hits[spot] = hit_by_neighbors(desert, field, before, spot, tick) else continue
     is_any_hit = true

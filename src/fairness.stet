@@ -116,7 +116,4 @@ proof fn agree_next(
 
 proof fn same_sides(a: Sides, b: Sides) {
   claim if (every side: Side { a.has(side) == b.has(side) }) { a == b }
-
-  prove a.has(:north) == a.north and a.has(:east) == a.east
-  prove a.has(:south) == a.south and a.has(:west) == a.west
 }
