@@ -167,6 +167,65 @@ test "a whole game is played, and its players can start another" with scenarios 
   })
 }
 
+const four_players: List<Text> = ["ann", "bo", "cy", "di"]
+
+// In two turns, each color builds its own line from the hub to an oasis.
+fn build_to_four_oases() {
+  _ = send("ann", "new 4 2 3\n")
+  for name in four_players[1..] { _ = send(name, "join 1\n") }
+  _ = send("ann", "domino I6 WE\ndomino J6 WN\ndomino J5 SE\n")
+  _ = send("bo", "domino H5 SN\ndomino H4 SN\ndomino H3 SW\n")
+  _ = send("cy", "domino G6 EW\ndomino F6 EW\ndomino E6 EN\n")
+  _ = send("di", "domino H7 NS\ndomino H8 NS\ndomino H9 NE\n")
+  _ = send("ann", "domino K5 WN\npass\n")
+  _ = send("bo", "domino G3 EW\ndomino F3 EN\npass\n")
+  _ = send("cy", "domino E5 SN\ndomino E4 SW\npass\n")
+  _ = send("di", "domino I9 WE\ndomino J9 WS\npass\n")
+}
+
+test "four different pushes all count, and four equal scores share the win" with scenarios {
+  with_server(() => {
+    build_to_four_oases()
+    _ = send("cy", "push E4 W\n")
+    _ = send("ann", "push K5 N\n")
+    _ = send("di", "push J9 S\n")
+
+    ending = watch("bo", "push F3 N\n")
+    expect ending.contains("""
+      red pushes K5 N.
+      blue pushes F3 N.
+      green pushes E4 W.
+      yellow pushes J9 S.
+      tick 0: blue F3 falls N, green E4 falls W, red K5 falls N, yellow J9 falls S
+      tick 2: green WINS the oasis at D4
+      tick 3: blue WINS the oasis at F2, yellow WINS the oasis at J10
+      tick 5: red WINS the oasis at K4
+
+      """)
+    expect ending.ends_with("""
+      Water: red 12, blue 12, green 12, yellow 12.
+      Game over: red and blue and green and yellow share the win.
+
+      """)
+  })
+}
+
+test "a tie at an oasis is shown as shared, and so is the win" with scenarios {
+  with_server(() => {
+    _ = send("ann", "new 2 2 3\n")
+    _ = send("bo", "join 1\n")
+    _ = send("ann", "domino H7 NS\ndomino H8 NS\ndomino H9 NE\n")
+    _ = send("bo", "fork I9 WES\ndomino J9 WS\npass\n")
+    _ = send("ann", "domino I10 NE\npass\n")
+    _ = send("bo", "pass\npush H9 E\n")
+
+    ending = watch("ann", "push H9 E\n")
+    expect ending.contains("\ntick 9: red and blue SHARE the oasis at J10\n")
+    expect ending.contains("r.-- (=)")
+    expect ending.ends_with("Water: red 6, blue 6.\nGame over: red and blue share the win.\n")
+  })
+}
+
 test "the collapse is played at four ticks a second, and other clients carry on" with scenarios {
   with_server(() => {
     build_to_an_oasis()
@@ -248,6 +307,48 @@ test "a silent player loses the rest of their turn, and then their push" with sc
     wait(290s)
     expect receive("bo") == ""
     expect watch("bo").starts_with("Time is up for red.\nred makes no push.\nblue pushes H6 E.\n")
+  })
+}
+
+test "the pushes have one clock, whatever happens while it runs" with scenarios {
+  with_server(() => {
+    build_to_four_oases()
+    since = checkpoint()
+    wait(100s)
+    _ = send("ann", "push K5 N\n")
+    wait(100s)
+    _ = send("bo", "leave\n")
+    wait(90s)
+    expect send("cy", "map\npush A1 E\npush E4 W\n").ends_with("Waiting for yellow.\n")
+
+    news = write_bytes_until("cy", "", 10m, reply => reply.contains("Time is up"))
+    expect news.bytes().starts_with("Time is up for yellow.\n")
+    elapsed_ms = checkpoint().at - since.at
+    expect 299_000 <= elapsed_ms <= 302_000  // The server looks at its clocks once a second.
+  })
+}
+
+test "a player's dominoes outlast a turn that runs out, and a player who leaves" with scenarios {
+  with_server(() => {
+    _ = send("ann", "new 3 1 3\n")
+    for name in ["bo", "cy"] { _ = send(name, "join 1\n") }
+    _ = send("ann", "domino I6 WE\ndomino J6 WN\n")
+    wait(301s)
+    _ = send("bo", "domino J5 SE\ndomino K5 WN\n")
+    if each(true, false) { close("bo") } else { _ = send("bo", "leave\n") }
+    _ = send("cy", "pass\npush H6 E\n")
+
+    ending = watch("ann", "push H6 E\n")
+    expect ending.contains("""
+      tick 0: hub H6 falls E
+      tick 5: red I6 falls E
+      tick 10: red J6 falls N
+      tick 15: blue J5 falls E
+      tick 16: blue K5 falls N
+      tick 21: blue WINS the oasis at K4
+
+      """)
+    expect ending.ends_with("Water: red 0, blue 12, green 0.\nGame over: blue wins.\n")
   })
 }
 
