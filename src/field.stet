@@ -30,6 +30,13 @@ pub table Misfit  | message: Str {
 }
 
 pub type Field { pub readonly dominoes: Map<Spot, Domino> }
+  // A crossing's two dominoes never share a side, so a push or a blow there means just one of them.
+  claim every spot, bridge in @dominoes {
+    if spot.level is :bridge {
+      @dominoes.get(Spot { cell: spot.cell }) is some(below)
+        and every side: Side { bridge.ends.has(side) != below.ends.has(side) }
+    }
+  }
 
 const west_east: Sides = Sides { west: true, east: true }
 const north_south: Sides = Sides { north: true, south: true }
@@ -52,6 +59,9 @@ pub fn Field.has_end(self, spot: Spot, side: Side) -> Bool {
 // Finds the domino in a cell that has an end on this side. A crossing's two never share a side.
 pub fn Field.spot_with_end(self, cell: Cell, side: Side) -> Spot? {
   claim if result is some(spot) { spot.cell == cell and @has_end(spot, side) }
+  claim every level: Level {
+    if @has_end(Spot { cell, level }, side) { result == Spot { cell, level } }
+  }
 
   if @has_end(Spot { cell }, side) { return Spot { cell } }
   bridge = Spot { cell, level: :bridge }
@@ -59,15 +69,11 @@ pub fn Field.spot_with_end(self, cell: Cell, side: Side) -> Spot? {
 }
 
 pub fn Field.stand(edit self, desert: Desert, color: Color, cell: Cell, piece: Piece) fails Misfit {
-  // A piece that's refused changes nothing.
+  // A piece is refused only if it doesn't fit, and then it changes nothing.
+  claim succeeds == fits(old self, desert, cell, piece)
   claim if fails { identical(self, old self) }
-
-  // No domino is taken away, changes hands or loses an end.
-  claim every spot, before in old @dominoes {
-    @dominoes.get(spot) is some(after)
-      and after.owner == before.owner
-      and every side: Side { not before.ends.has(side) or after.ends.has(side) }
-  }
+  claim if succeeds { is_stood(old self, self, color, cell, piece) }
+  claim keeps_dominoes(old self, self)
 
   // A new domino is the player's own, is in the cell that was named, and touches the field.
   claim every spot, domino in @dominoes {
@@ -110,6 +116,10 @@ fn ends_across(below: Domino?) -> Sides? {
 }
 
 fn Field.join(edit self, spot: Spot, owner: Color, ends: Sides) fails Misfit {
+  proved require if spot.level is :bridge {
+    @dominoes.get(Spot { cell: spot.cell }) is some(below) and ends == other_sides(below.ends)
+  }
+
   if @dominoes.has(spot) { fail Misfit.occupied }
   if not Side.all.any(side => ends.has(side) and @is_faced(spot.cell, side)) {
     fail Misfit.not_joined
@@ -121,6 +131,51 @@ fn Field.join(edit self, spot: Spot, owner: Color, ends: Sides) fails Misfit {
 // Returns whether the neighbor on this side has an end that points at the cell.
 fn Field.is_faced(self, cell: Cell, side: Side) -> Bool {
   cell.next(side) is some(next) and @spot_with_end(next, side.opposite()) is not none
+}
+
+// No domino is taken away, changes hands or loses an end.
+pub spec fn keeps_dominoes(before: Field, after: Field) -> Bool {
+  every spot, was in before.dominoes {
+    after.dominoes.get(spot) is some(now)
+      and now.owner == was.owner
+      and every side: Side { not was.ends.has(side) or now.ends.has(side) }
+  }
+}
+
+// Where rules.txt lets each piece stand.
+pub spec fn fits(field: Field, desert: Desert, cell: Cell, piece: Piece) -> Bool {
+  if desert.oases.has(cell) or field.dominoes.has(Spot { cell, level: :bridge }) { return false }
+  match (piece, field.dominoes.get(Spot { cell })) {
+    (:domino(ends), none) => ends.count() == 2 and touches(field, cell, ends)
+    (:fork(ends), none) => ends.count() == 3 and touches(field, cell, ends)
+    (:fork(ends), some(was)) => ends.count() == 3
+      and was.ends.count() == 2
+      and every side: Side { not was.ends.has(side) or ends.has(side) }
+    (:crossing, some(below)) => below.ends.count() == 2
+      and below.ends.north == below.ends.south
+      and touches(field, cell, other_sides(below.ends))
+    else => false
+  }
+}
+
+// The piece stands where it was put, with the ends that were asked for, and nothing else changed.
+pub spec fn is_stood(before: Field, after: Field, color: Color, cell: Cell, piece: Piece) -> Bool {
+  site = Spot { cell, level: if piece is :crossing { :bridge } else { :sand } }
+  was = before.dominoes.get(Spot { cell })
+  now = after.dominoes.get(site) else return false
+  is_as_asked = match piece {
+    :domino(ends) | :fork(ends) => now.ends == ends
+      and now.owner == if was is some(domino) { domino.owner } else { color }
+    :crossing => was is some(below) and now.ends == other_sides(below.ends) and now.owner == color
+  }
+
+  is_as_asked and every spot: Spot {
+    spot == site or after.dominoes.get(spot) == before.dominoes.get(spot)
+  }
+}
+
+spec fn other_sides(ends: Sides) -> Sides {
+  Sides { north: not ends.north, east: not ends.east, south: not ends.south, west: not ends.west }
 }
 
 spec fn touches(field: Field, cell: Cell, ends: Sides) -> Bool {

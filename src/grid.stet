@@ -39,7 +39,22 @@ pub fn all_cells() -> List<Cell> {
 
 // Returns none at the edge of the map.
 pub fn Cell.next(self, side: Side) -> Cell? {
+  // The laws of the collapse call this too, so here is what a neighbor is, without Side's table.
+  claim every other: Cell {
+    (result == other) == match side {
+      :north => other.column == @column and other.row == @row - 1
+      :east => other.row == @row and other.column == @column + 1
+      :south => other.column == @column and other.row == @row + 1
+      :west => other.row == @row and other.column == @column - 1
+    }
+  }
+
   Cell { column: try Column.of(@column + side.east_step), row: try Row.of(@row + side.south_step) }
+}
+
+// An end that points at a neighbor meets the neighbor's opposite side.
+claim every cell: Cell, side: Side {
+  if cell.next(side) is some(next) { next.next(side.opposite()) == cell }
 }
 
 pub fn Cell.steps_to(self, other: Cell) -> Int {
