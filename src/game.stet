@@ -1,7 +1,7 @@
 // One game, from the first seat to the last push: whose move it is, and what they may do.
 import ./collapse { Push }
 import ./desert { Desert, Seed }
-import ./field { Color, Field, Piece }
+import ./field { Color, Field, Piece, Spot }
 import ./grid { Cell, Side }
 
 pub const pieces_per_turn = 3
@@ -33,6 +33,27 @@ pub type Game {
   pub readonly seated: Set<Color> = Set(),
   pushes: Map<Color, Push> = Map(),  // Other modules only get these from `revealed_pushes`.
 }
+  // Nothing that happens in a game takes a domino away. Only a piece changes the field at all.
+  claim every pub method { field.keeps_dominoes(old @field, @field) }
+  claim every pub method except [stand] { identical(@field, old @field) }
+  claim every pub method { @setup == old @setup and identical(@desert, old @desert) }
+
+  // A push is at the end of a domino, and once it's chosen, nothing changes or drops it.
+  claim every _, push in @pushes { @field.has_end(push.spot, push.toward) }
+  claim every pub method {
+    every color, push in old @pushes { @pushes.get(color) == push }
+  }
+  claim every pub method except [choose_push] { identical(@pushes, old @pushes) }
+
+  // A game is only over once every seated player has chosen, or the time to push has run out.
+  claim every pub method {
+    if @stage is :over and old @stage is not :over { old @stage is :pushing }
+  }
+  claim every pub method except [stop_waiting] {
+    if @stage is :over and old @stage is not :over {
+      every color in @seated { @pushes.has(color) }
+    }
+  }
 
 pub fn Game.new(setup: Setup) -> Game {
   Game { setup, desert: desert.generate(setup.seed), field: Field() }
@@ -81,6 +102,13 @@ pub fn Game.stand(edit self, color: Color, cell: Cell, piece: Piece) {
   claim if succeeds { old @stage is :building(_, builder) and builder == color }
   claim if fails { identical(self, old self) }
 
+  // In their turn, a player can stand any piece that fits.
+  claim if old @stage is :building(_, builder) and builder == color {
+    succeeds == field.fits(old @field, @desert, cell, piece)
+  }
+
+  claim if succeeds { field.is_stood(old @field, @field, color, cell, piece) }
+
   turn = @turn_of(color)
   @field.stand(@desert, color, cell, piece)
   @pieces_left -= 1
@@ -121,15 +149,24 @@ fn Game.next_seated(self, first_seat: Int) -> Color? {
 
 // At a crossing, the side says which of its two dominoes is meant.
 pub fn Game.choose_push(edit self, color: Color, cell: Cell, toward: Side) fails Refusal {
-  // A push is final, and nobody can change another player's.
-  claim every chooser, push in old @pushes { @pushes.get(chooser) == push }
+  // Each player can push once, at any end of any domino, and can't push for another.
+  claim succeeds
+    == (old @stage is :pushing
+      and not (old @pushes).has(color)
+      and (@field.has_end(Spot { cell }, toward)
+        or @field.has_end(Spot { cell, level: :bridge }, toward)))
+  claim if fails { identical(self, old self) }
   claim if succeeds {
     @pushes.get(color) is some(push) and push.spot.cell == cell and push.toward == toward
   }
 
-  // A push doesn't end the game while another player still has to choose.
-  claim if succeeds and @stage is :over {
-    every player in @seated { @pushes.has(player) }
+  claim every other: Color {
+    other == color or @pushes.get(other) == (old @pushes).get(other)
+  }
+
+  // A push ends the game just when no other player still has to choose.
+  claim if succeeds {
+    (@stage is :over) == every player in @seated { @pushes.has(player) }
   }
 
   if @stage is not :pushing { fail Refusal.not_pushing }
@@ -153,8 +190,9 @@ fn Game.end_if_all_have_chosen(edit self) {
 }
 
 pub fn Game.revealed_pushes(self) -> Map<Color, Push>? {
-  // The pushes are secret until the game is over.
+  // The pushes are secret until the game is over, and then none is left out.
   claim (result is not none) == (@stage is :over)
+  claim if result is some(revealed) { identical(revealed, @pushes) }
 
   if @stage is :over { @pushes } else { none }
 }
