@@ -55,6 +55,36 @@ pub type Game {
     }
   }
 
+  // A game never goes back, and a player keeps their seat until they leave.
+  claim if @stage is :building(turn, _) { 1 <= turn <= @setup.turns }
+  claim every pub method { progress(self) >= progress(old self) }
+  claim every pub method except [sit, leave] { identical(@seated, old @seated) }
+
+// Numbers a game's stages in order, with four places in each turn. The last is `4 * turns + 5`.
+spec fn progress(game: Game) -> Int {
+  match game.stage {
+    :gathering => 0
+    :building(turn, color) => place(turn, color)
+    :pushing => 4 * game.setup.turns + 4
+    :over => 4 * game.setup.turns + 5
+  }
+}
+
+spec fn place(turn: Int, color: Color) -> Int { 4 * turn + Int(color) }
+
+// The first seated player after this place has a whole turn. If there's none, it's time to push.
+spec fn has_moved_on(game: Game, from: Int) -> Bool {
+  is_ready = match game.stage {
+    :building(_, color) => game.seated.has(color) and game.pieces_left == 3
+    :pushing => true
+    :gathering | :over => false
+  }
+
+  is_ready and from < progress(game) and every turn in 1..=game.setup.turns {
+    every color in game.seated { not (from < place(turn, color) < progress(game)) }
+  }
+}
+
 pub fn Game.new(setup: Setup) -> Game {
   Game { setup, desert: desert.generate(setup.seed), field: Field() }
 }
@@ -67,6 +97,14 @@ pub fn Game.sit(edit self) -> Color fails Refusal {
   // Two players never get one color.
   claim if succeeds { not (old @seated).has(result) and @seated.has(result) }
 
+  // The game begins when it's full, with the first seat's first turn.
+  claim succeeds == (old @stage is :gathering)
+  claim if fails { identical(self, old self) }
+  claim every color in old @seated { @seated.has(color) }
+  claim if succeeds {
+    if @seated.size == @setup.player_count { has_moved_on(self, 0) } else { @stage is :gathering }
+  }
+
   if @stage is not :gathering { fail Refusal.no_seat }
   color = @colors().first_where(each => not @seated.has(each)) else panic("a full game has begun")
   @seated.add(color)
@@ -78,6 +116,16 @@ pub fn Game.sit(edit self) -> Color fails Refusal {
 pub fn Game.leave(edit self, color: Color) {
   // The game doesn't wait for a player who has left.
   claim not @waits_for(color)
+  claim match old @stage {
+    :building(_, builder) if builder == color => has_moved_on(self, progress(old self))
+    :pushing => (@stage is :over) == every player in @seated { @pushes.has(player) }
+    else => @stage == old @stage and @pieces_left == old @pieces_left
+  }
+
+  // Nobody else loses a seat.
+  claim every each: Color {
+    @seated.has(each) == (each != color and (old @seated).has(each))
+  }
 
   @seated.swap_remove(color)
   match @stage {
@@ -109,6 +157,15 @@ pub fn Game.stand(edit self, color: Color, cell: Cell, piece: Piece) {
 
   claim if succeeds { field.is_stood(old @field, @field, color, cell, piece) }
 
+  // The turn ends with its last piece.
+  claim if succeeds {
+    if old @pieces_left == 1 {
+      has_moved_on(self, progress(old self))
+    } else {
+      @stage == old @stage and @pieces_left == old @pieces_left - 1
+    }
+  }
+
   turn = @turn_of(color)
   @field.stand(@desert, color, cell, piece)
   @pieces_left -= 1
@@ -120,6 +177,7 @@ pub fn Game.pass(edit self, color: Color) fails Refusal {
   // Nobody can end another player's turn.
   claim succeeds == (old @stage is :building(_, builder) and builder == color)
   claim if fails { identical(self, old self) }
+  claim if succeeds { has_moved_on(self, progress(old self)) }
 
   @begin_turn(@turn_of(color), Int(color) + 1)
 }
@@ -133,6 +191,8 @@ fn Game.turn_of(self, color: Color) -> Int fails Refusal {
 // Gives the move to the first seated player from this seat on, or else to the first in the next
 // turn. After the last turn, it's time to push.
 fn Game.begin_turn(edit self, turn: Int, first_seat: Int) {
+  proved require 1 <= turn <= @setup.turns
+
   @pieces_left = pieces_per_turn
   if @next_seated(first_seat) is some(color) {
     @stage = :building(turn, color)
@@ -178,6 +238,13 @@ pub fn Game.choose_push(edit self, color: Color, cell: Cell, toward: Side) fails
 
 // Moves on without those whom the game is waiting for. They lose the rest of a turn, or their push.
 pub fn Game.stop_waiting(edit self) {
+  // Each wait that runs out brings the end nearer, so a silent player can't hold up a game.
+  claim match old @stage {
+    :building(_, _) => has_moved_on(self, progress(old self))
+    :pushing => @stage is :over
+    :gathering | :over => identical(self, old self)
+  }
+
   match @stage {
     :building(turn, color) => @begin_turn(turn, Int(color) + 1)
     :pushing => @stage = :over
