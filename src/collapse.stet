@@ -20,9 +20,11 @@ pub fn play(desert: Desert, field: Field, pushes: [Push]) -> Hits {
   claim laws.heeds_pushes(field, pushes, result)
   claim laws.heeds_strikes(desert, field, result)
   claim laws.falls_rightly(desert, field, pushes, result)
+  claim terminates
 
   var hits = push_all(field, pushes), tick = 0, last_hit_tick = 0
   while tick < last_hit_tick + slowest_fall {
+    decreases (standing_count(field, hits), last_hit_tick + slowest_fall - tick)
     invariant 0 <= last_hit_tick <= tick
     invariant every _, hit in hits { 0 <= hit.tick <= last_hit_tick }
     invariant laws.has_causes(desert, field, pushes, hits)
@@ -41,6 +43,10 @@ pub fn play(desert: Desert, field: Field, pushes: [Push]) -> Hits {
   }
 
   hits
+}
+
+spec fn standing_count(field: Field, hits: Hits) -> Int {
+  field.dominoes.keys().count(spot => not hits.has(spot))
 }
 
 fn push_all(field: Field, pushes: [Push]) -> Hits {
@@ -63,6 +69,9 @@ fn advance(desert: Desert, field: Field, edit hits: Hits, tick: Int) -> Bool {
   }
 
   claim result or every spot: Spot { hits.get(spot) == (old hits).get(spot) }
+  claim if result {
+    any spot, _ in field.dominoes { hits.has(spot) and not (old hits).has(spot) }
+  }
 
   // All of a tick's hits are judged on how things stood before it, so their order can't matter.
   before = copy hits
