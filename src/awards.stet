@@ -44,15 +44,21 @@ pub fn award(desert: Desert, field: Field, hits: Hits, oasis: Cell) -> Award? {
 }
 
 pub fn award_all(desert: Desert, field: Field, hits: Hits) -> List<Award> {
+  claim are_due(desert, field, hits, result)
+
   desert.oases.filter_map(oasis => award(desert, field, hits, oasis))
 }
 
 pub fn water_of(awards: [Award], color: Color) -> Int {
+  claim result == water_due(awards, color)
+
   awards.sum(won => if won.winners.has(color) { won.share() } else { 0 })
 }
 
 // Returns the colors with the most water, or none of them if nobody has any.
 pub fn leaders(awards: [Award]) -> List<Color> {
+  claim every color: Color { result.has(color) == is_leader(awards, color) }
+
   Color.all.filter(color => {
     water = water_of(awards, color)
     water > 0 and Color.all.all(other => water_of(awards, other) <= water)
@@ -89,6 +95,42 @@ fn arrival_tick(desert: Desert, hits: Hits, spot: Spot, oasis: Cell) -> Int? {
 
   side = try Side.all.first_where(side => spot.cell.next(side) == oasis)
   collapse.landing_tick(desert, hits, spot, side)
+}
+
+// Each oasis that's reached is awarded once, to just those who reach it first, and no other is.
+pub spec fn are_due(desert: Desert, field: Field, hits: Hits, awards: [Award]) -> Bool {
+  (every oasis in desert.oases { is_settled(desert, field, hits, awards, oasis) })
+    and (every won in awards { is_due(desert, field, hits, won) })
+    and every cell: Cell {
+      awards.count(won => won.oasis == cell) <= desert.oases.count_of(cell)
+    }
+}
+
+// If any domino reaches the oasis, it's awarded then or earlier.
+spec fn is_settled(desert: Desert, field: Field, hits: Hits, awards: [Award], oasis: Cell) -> Bool {
+  every color: Color, tick: Int {
+    if reaches(desert, field, hits, oasis, color, tick) {
+      any won in awards { won.oasis == oasis and won.tick <= tick }
+    }
+  }
+}
+
+// Each color that reaches the oasis on the award's tick has one share, and no other has any.
+spec fn is_due(desert: Desert, field: Field, hits: Hits, won: Award) -> Bool {
+  every color: Color {
+    won.winners.has(color) == reaches(desert, field, hits, won.oasis, color, won.tick)
+      and won.winners.count(winner => winner == color) <= 1
+  }
+}
+
+spec fn water_due(awards: [Award], color: Color) -> Int {
+  awards.sum(won => if won.winners.has(color) { 12 / won.winners.size } else { 0 })
+}
+
+// The color has some water, and nobody has more.
+pub spec fn is_leader(awards: [Award], color: Color) -> Bool {
+  water_due(awards, color) > 0
+    and every other: Color { water_due(awards, other) <= water_due(awards, color) }
 }
 
 // A domino of this color falls into the oasis on this tick.

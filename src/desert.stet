@@ -37,6 +37,12 @@ claim every rise: Int { (rise > 0) == (ticks_to_fall(rise) > ticks_to_fall(0)) }
 claim every rise: Int { 1 <= ticks_to_fall(rise) <= slowest_fall }
 
 pub fn generate(seed: Seed) -> Desert {
+  // There are seven different oases, and none is near the hub, whose fall would be nobody's.
+  claim result.oases.size == 7
+  claim every oasis in result.oases {
+    result.oases.count_of(oasis) == 1 and oasis.steps_to(grid.middle) >= 5
+  }
+
   var rng = random.new(seed)
   var desert = Desert { heights: [[0; column_count]; row_count], oases: pick_oases(edit rng) }
   cells = grid.all_cells()
@@ -62,13 +68,20 @@ fn Dune.height_at(self, cell: Cell) -> Int {
 }
 
 fn pick_oases(edit rng: random.Rng) -> List<Cell> {
+  claim result.size == oasis_count
+  claim every oasis in result { result.count_of(oasis) == 1 and suits_an_oasis(oasis) }
+
   var sites = grid.all_cells().filter(cell => suits_an_oasis(cell))
 
   // Early picks may leave no room for the rest, and then it starts again.
   loop {
+    invariant every site in sites { suits_an_oasis(site) }
+
     rng.shuffle(edit sites)
     var oases = List<Cell>()
     for site in sites {
+      invariant every oasis in oases { oases.count_of(oasis) == 1 and suits_an_oasis(oasis) }
+
       if oases.all(oasis => oasis.steps_to(site) >= min_steps_between_oases) { oases.push(site) }
       if oases.size == oasis_count { return oases.sorted_by(cell => (cell.row, cell.column)) }
     }
