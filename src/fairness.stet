@@ -4,7 +4,7 @@ import ./collapse { Hits, Push }
 import ./desert { Desert }
 import ./field { Field, Spot }
 import ./grid { Side, Sides }
-import ./laws
+import ./laws { is_lawful }
 
 pub proof fn only_the_shape_matters(
   desert: Desert,
@@ -36,13 +36,6 @@ spec fn have_same_shape(a: Field, b: Field) -> Bool {
 
 spec fn are_same_pushes(a: [Push], b: [Push]) -> Bool {
   every push: Push { a.has(push) == b.has(push) }
-}
-
-spec fn is_lawful(desert: Desert, field: Field, pushes: [Push], hits: Hits) -> Bool {
-  laws.has_causes(desert, field, pushes, hits)
-    and laws.heeds_pushes(field, pushes, hits)
-    and laws.heeds_strikes(desert, field, hits)
-    and laws.falls_rightly(desert, field, pushes, hits)
 }
 
 // Each of x's hits up to this tick is also one of y's.

@@ -32,6 +32,13 @@ pub spec fn is_struck(
       or lands(desert, hits, Spot { cell: next, level: :bridge }, end.opposite(), tick))
 }
 
+pub spec fn is_lawful(desert: Desert, field: Field, pushes: [Push], hits: Hits) -> Bool {
+  has_causes(desert, field, pushes, hits)
+    and heeds_pushes(field, pushes, hits)
+    and heeds_strikes(desert, field, hits)
+    and falls_rightly(desert, field, pushes, hits)
+}
+
 // A domino is only hit by a push at tick 0, or by a neighbor later.
 pub spec fn has_causes(desert: Desert, field: Field, pushes: [Push], hits: Hits) -> Bool {
   every spot, hit in hits {
