@@ -2,11 +2,10 @@
 // on a draft, so if it fails or panics, the state stays as it was and nobody is told anything.
 import shared_state { SharedState, Table, Tx, Visitor }
 import tasks
-import ./field { Color, Piece }
+import ./field { Color }
 import ./game { Game, Setup, Stage }
-import ./grid { Cell, Side }
+import ./moves { Move }
 import ./outbox { Outbox }
-import ./picture
 import ./replay { Frame }
 import ./report
 
@@ -101,8 +100,7 @@ pub fn Lobby.open_games(self) -> Text {
 
 pub fn Lobby.view(self, client: ClientId) -> Text fails Mistake {
   seat = @seat_of(client)
-  game = @rooms.at(seat.game).game
-  "{report.board(game)}\n{picture.legend}\nYou are {seat.color.name}. {report.status(game)}"
+  report.view(@rooms.at(seat.game).game, seat.color)
 }
 
 pub fn Lobby.open(edit self, edit tx: Tx, client: ClientId, setup: Setup) {
@@ -139,38 +137,12 @@ fn Lobby.vacate(edit self, edit tx: Tx, seat: Seat) {
   @announce(edit tx, seat.game, before, "{seat.color.name} leaves.")
 }
 
-pub fn Lobby.stand(edit self, edit tx: Tx, client: ClientId, cell: Cell, piece: Piece) {
-  @make_move(edit tx, client, (game, color) => {
-    game.stand(color, cell, piece)
-    report.placement(color, cell, piece)
-  })
-}
-
-pub fn Lobby.pass(edit self, edit tx: Tx, client: ClientId) {
-  @make_move(edit tx, client, (game, color) => {
-    game.pass(color)
-    "{color.name} passes."
-  })
-}
-
-pub fn Lobby.push(edit self, edit tx: Tx, client: ClientId, cell: Cell, toward: Side) {
-  @make_move(edit tx, client, (game, color) => {
-    game.choose_push(color, cell, toward)
-    "{color.name} has chosen a push."
-  })
-}
-
-// `move` acts for the client's own color, and returns the news of what it did.
-fn Lobby.make_move<E>(
-  edit self,
-  edit tx: Tx,
-  client: ClientId,
-  move: fn(edit Game, Color) -> Text fails E,
-) {
+// A client only ever moves for its own color.
+pub fn Lobby.make_move(edit self, edit tx: Tx, client: ClientId, move: Move) {
   seat = @seat_of(client)
   edit game = @rooms.at_to_edit(seat.game).game
   before = game.stage
-  news = move(edit game, seat.color)
+  news = moves.make(edit game, seat.color, move)
   @announce(edit tx, seat.game, before, news)
 }
 
@@ -209,15 +181,12 @@ fn Lobby.announce(edit self, edit tx: Tx, id: GameId, before: Stage, news: Str) 
   game = @rooms.at(id).game
   if replay.frames(game) is some(frames) { return @finish(edit tx, id, frames) }
 
+  update = report.update(game, before, @move_time)
   if game.stage != before {
     @rooms.at_to_edit(id).deadline = Clock.monotonic() + @move_time
-    @tell_room(edit tx, id, report.board(game))
-    if before is :gathering {
-      @tell_room(edit tx, id, "{picture.legend}\nYou have {@move_time} for each turn, and to push.")
-    }
   }
 
-  @tell_room(edit tx, id, report.status(game))
+  @tell_room(edit tx, id, update)
 }
 
 // Shows the collapse to a game's players, who are then free to join another.

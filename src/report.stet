@@ -1,6 +1,6 @@
 // What players are told about a game.
 import ./field { Color, Piece }
-import ./game { Game }
+import ./game { Game, Stage }
 import ./grid { Cell }
 import ./picture
 
@@ -10,7 +10,25 @@ pub fn summary(id: Int, game: Game) -> Text {
   "game {id}: {seats}, {setup.turns.with_noun("turn", "turns")} each, seed {setup.seed}"
 }
 
-pub fn board(game: Game) -> Text { picture.draw(game.desert, game.field) }
+// The reply to `map`.
+pub fn view(game: Game, color: Color) -> Text {
+  "{board(game)}\n{picture.legend}\nYou are {color.name}. {status(game)}"
+}
+
+// What follows the news of a change. Each new stage begins with the map.
+pub fn update(game: Game, before: Stage, move_time: Duration) -> Text {
+  if game.stage == before { return status(game) }
+  if before is not :gathering { return "{board(game)}\n{status(game)}" }
+
+  """
+    {board(game)}
+    {picture.legend}
+    You have {move_time} for each turn, and to push.
+    {status(game)}
+    """
+}
+
+fn board(game: Game) -> Text { picture.draw(game.desert, game.field) }
 
 pub fn placement(color: Color, cell: Cell, piece: Piece) -> Text {
   match piece {
@@ -24,7 +42,7 @@ pub fn placement(color: Color, cell: Cell, piece: Piece) -> Text {
 pub fn awaited(game: Game) -> Text { game.awaited().map(color => color.name).join(", ") }
 
 // Says what the game is waiting for.
-pub fn status(game: Game) -> Text {
+fn status(game: Game) -> Text {
   match game.stage {
     :gathering => {
       free_seats = game.setup.player_count - game.seated.size

@@ -80,9 +80,9 @@ fn obey(client: ClientId, line: Str) {
       state.open(edit tx, client, setup)
     }
     :join(id) => state.join(edit tx, client, id)
-    :stand(cell, piece) => state.stand(edit tx, client, cell, piece)
-    :pass => state.pass(edit tx, client)
-    :push(cell, toward) => state.push(edit tx, client, cell, toward)
+    :stand(cell, piece) => state.make_move(edit tx, client, :stand(cell, piece))
+    :pass => state.make_move(edit tx, client, :pass)
+    :push(cell, toward) => state.make_move(edit tx, client, :push(cell, toward))
     :map => state.tell(edit tx, client, state.view(client))
     :leave => state.leave(edit tx, client)
     :quit => state.dismiss(client, "Goodbye.")

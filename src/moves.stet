@@ -1,0 +1,25 @@
+// The moves that a seated player can make, and what the room is told of each.
+import ./field { Color, Piece }
+import ./game { Game }
+import ./grid { Cell, Side }
+import ./report
+
+pub type Move = stand(Cell, Piece) | pass | push(Cell, toward: Side)
+
+// Returns the news of the move, which all of the game's players are sent.
+pub fn make(edit game: Game, color: Color, move: Move) -> Text {
+  match move {
+    :stand(cell, piece) => {
+      game.stand(color, cell, piece)
+      report.placement(color, cell, piece)
+    }
+    :pass => {
+      game.pass(color)
+      "{color.name} passes."
+    }
+    :push(cell, toward) => {
+      game.choose_push(color, cell, toward)
+      "{color.name} has chosen a push."
+    }
+  }
+}
