@@ -263,3 +263,14 @@ pub fn Game.revealed_pushes(self) -> Map<Color, Push>? {
 
   if @stage is :over { @pushes } else { none }
 }
+
+// The two games differ at most in which dominoes were pushed, and which way.
+pub spec fn look_alike(a: Game, b: Game) -> Bool {
+  identical(a.setup, b.setup)
+    and identical(a.desert, b.desert)
+    and identical(a.field, b.field)
+    and identical(a.stage, b.stage)
+    and identical(a.seated, b.seated)
+    and a.pieces_left == b.pieces_left
+    and every color: Color { a.pushes.has(color) == b.pushes.has(color) }
+}
