@@ -41,6 +41,30 @@ pub type Lobby {
   last_client: ClientId = 0,
   last_game: GameId = 0,
 }
+  claim every method except [visit_tables, announce] {
+    if succeeds { is_fair_change(old self, self) }
+  }
+
+// No game loses a domino. Each turn has one clock, and so do the pushes: it's set as that stage
+// begins, and nothing restarts or stops it.
+spec fn is_fair_change(before: Lobby, after: Lobby) -> Bool {
+  every id in 1..=before.last_game {
+    if before.rooms.get(id) is some(was) and after.rooms.get(id) is some(now) {
+      field.keeps_dominoes(was.game.field, now.game.field)
+        and if now.game.stage == was.game.stage {
+          now.deadline == was.deadline
+        } else {
+          now.deadline is not none
+        }
+    }
+  }
+}
+
+spec fn keeps_other_rooms(before: Lobby, after: Lobby, id: GameId) -> Bool {
+  every other: GameId {
+    other == id or identical(after.rooms.get(other), before.rooms.get(other))
+  }
+}
 
 fn Lobby.visit_tables(edit self, edit visitor: Visitor) {
   @clients.visit(edit visitor)
@@ -137,8 +161,13 @@ fn Lobby.vacate(edit self, edit tx: Tx, seat: Seat) {
   @announce(edit tx, seat.game, before, "{seat.color.name} leaves.")
 }
 
-// A client only ever moves for its own color.
+// A client only ever moves for its own color, and in its own game.
 pub fn Lobby.make_move(edit self, edit tx: Tx, client: ClientId, move: Move) {
+  claim before moves.make(_, color, _) { (old @clients).get(client)?.seat?.color == color }
+  claim if (old @clients).get(client)?.seat is some(seat) {
+    keeps_other_rooms(old self, self, seat.game)
+  }
+
   seat = @seat_of(client)
   edit game = @rooms.at_to_edit(seat.game).game
   before = game.stage
@@ -166,6 +195,11 @@ fn Room.is_late(self, now: MonotonicTime) -> Bool { @deadline is some(end) and e
 
 // A player may have moved, or the game may have ended, since it was found to be late.
 fn Lobby.move_on_if_late(edit self, edit tx: Tx, id: GameId, now: MonotonicTime) {
+  // Nobody loses a turn or a push before their time is up.
+  claim if (old @rooms).get(id) is some(was) and was.deadline is some(end) and now < end {
+    identical(@rooms.get(id), was)
+  }
+
   edit room = @rooms.get_to_edit(id) else return
   if not room.is_late(now) { return }
 
@@ -177,6 +211,20 @@ fn Lobby.move_on_if_late(edit self, edit tx: Tx, id: GameId, now: MonotonicTime)
 
 // Every change to a game ends here. Its players are told what happened, and what comes next.
 fn Lobby.announce(edit self, edit tx: Tx, id: GameId, before: Stage, news: Str) {
+  claim keeps_other_rooms(old self, self, id)
+  claim if @rooms.get(id) is some(now) {
+    (old @rooms).get(id) is some(was)
+      and identical(now.game, was.game)
+      and if was.game.stage == before {
+        now.deadline == was.deadline
+      } else {
+        last Clock.monotonic returned time and now.deadline == time + @move_time
+      }
+  }
+
+  // A game is only closed once it's over.
+  claim if (old @rooms).get(id) is some(was) { @rooms.has(id) == (was.game.stage is not :over) }
+
   @tell_room(edit tx, id, news)
   game = @rooms.at(id).game
   if replay.frames(game) is some(frames) { return @finish(edit tx, id, frames) }
