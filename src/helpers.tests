@@ -56,7 +56,7 @@ pub fn random_field(edit rng: random.Rng, map: Desert, tries: Int) -> Field {
   standing
 }
 
-fn piece_with(ends: Sides) -> Piece {
+pub fn piece_with(ends: Sides) -> Piece {
   match ends.count() {
     2 => :domino(ends)
     3 => :fork(ends)

@@ -1,7 +1,10 @@
 // These tests run the real main on a simulated network and clock, so a wait takes no time and a
 // race can be repeated.
+import random
 import tasks
 import server/scenarios { checkpoint, close, send_sigterm, wait, write_bytes, write_bytes_until }
+import ./field { Color }
+import ./referee { Action, Referee }
 
 fn with_server(scenario: fn()) {
   scenarios.run(main, settings: ["--listen", "127.0.0.1:8090"], scenario)
@@ -358,4 +361,75 @@ test "the rules and the commands are explained in 80 columns" with scenarios {
     expect text.contains("An exact tie is shared.") and text.contains("push CELL SIDE")
     expect text.lines().all(line => line.size <= 80)
   })
+}
+
+// Takes the action through the server, where each player's connection is named for their color.
+// Returns the reply to a move. `stage_began` is when the current clock started.
+fn perform(action: Action, stage_began: Int, witness: Color) -> Text {
+  match action {
+    :move(color, line, _) => return send(color.name, "{line}\n")
+    :leave(color) => expect send(color.name, "leave\n") == "You left the game.\n"
+    :drop(color) => close(color.name)
+    :dawdle => if checkpoint().at - stage_began < 150_000 { wait(60s) }
+    :time_up => {
+      wait(Duration.from_ms(stage_began + 297_000 - checkpoint().at))
+      expect receive(witness.name) == ""
+      wait(3s)
+    }
+  }
+
+  ""
+}
+
+// Plays a game at random, and checks all that each player is sent. Returns the finished game.
+fn play_refereed(seed: Int) -> Referee {
+  var rng = random.new(seed)
+  var judge = Referee(player_count: 2 + seed % 3, turns: rng.between(1, 4), seed)
+  _ = send("onlooker", "new 2\n")
+  _ = send("red", "new {judge.colors.size} {judge.turns} {seed}\n")
+  for color in judge.colors[1..] { _ = send(color.name, "join 2\n") }
+
+  var stage_began = checkpoint().at
+  for color in judge.colors { _ = receive(color.name) }
+  while not judge.is_over {
+    action = judge.pick(edit rng)
+    stage = judge.stage()
+    told = judge.apply(action)
+    reply = perform(action, stage_began, witness: judge.seated[0])
+    if judge.stage() != stage { stage_began = checkpoint().at }
+
+    actor = if action is :move(color, _, _) { some(color) } else { none }
+    news = told else {
+      expect reply.starts_with("error: ") == (action is :move(_, _, _))
+      continue
+    }
+
+    for color in judge.seated {
+      var heard: Text = if color == actor { copy reply } else { "" }
+      if judge.is_over and not heard.contains("Game over") { heard.add(watch(color.name)) }
+      if heard.is_empty() { heard = receive(color.name) }
+      expect heard == news
+    }
+  }
+
+  expect receive("onlooker") == ""
+  for color in judge.colors {
+    expect send(color.name, "map\n").ends_with("in a game (try: games, join or new)\n")
+  }
+
+  judge
+}
+
+test "in random games, each player is sent just what a referee expects" with scenarios {
+  set_time_limit(120s)
+  var games = List<Referee>()
+  for seed in 0..30 { with_server(() => games.push(play_refereed(seed))) }
+
+  // The rarer cases really were tried.
+  expect games.any(game => Set.of(game.pushes.values()).size == 4)
+  expect games.any(game => game.pushes.any((color, _) => not game.seated.has(color)))
+  expect games.any(game => game.seated.any(color => not game.pushes.has(color)))
+  for words in [" jams", " WINS ", " wins.", " share the win.", "nobody reached"] {
+    expect games.any(game => game.ending().contains(words))
+  }
 }

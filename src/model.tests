@@ -9,10 +9,10 @@ import ./grid { Cell }
 import ./helpers
 
 // A wave that will enter a cell. Its heading is one of N, E, S and W.
-data Wave { tick: Int, x: Int, y: Int, heading: u8, owner: Color? }
+pub data Wave { tick: Int, x: Int, y: Int, heading: u8, owner: Color? }
 
 // `falls` has each hit domino's tick and headings, and `waves` has every wave that there ever was.
-data Model { falls: Map<Spot, (Int, Text)> = Map(), waves: List<Wave> = [] }
+pub data Model { falls: Map<Spot, (Int, Text)> = Map(), waves: List<Wave> = [] }
 
 table turned_around(heading: u8) -> u8 {
   'N'  => 'S'
@@ -34,7 +34,7 @@ fn Model.topple(edit self, map: Desert, standing: Field, spot: Spot, tick: Int, 
   }
 }
 
-fn run_model(map: Desert, standing: Field, pushes: [Push]) -> Model {
+pub fn run_model(map: Desert, standing: Field, pushes: [Push]) -> Model {
   var model = Model {}
   for push in pushes {
     is_opposed = pushes.any(other => other.spot == push.spot and other.toward != push.toward)
@@ -62,11 +62,16 @@ fn run_model(map: Desert, standing: Field, pushes: [Push]) -> Model {
   model
 }
 
-fn Model.water(self, oases: [Cell], color: Color) -> Int {
+// Returns the tick on which the oasis is first reached, and the colors that reach it then.
+pub fn Model.first_to(self, oasis: Cell) -> (Int, List<Color>)? {
+  waves = @waves.filter(wave => wave.x == oasis.column and wave.y == oasis.row)
+  first = try waves.map(wave => wave.tick).min()
+  (first, Color.all.filter(color => waves.any(wave => wave.tick == first and wave.owner == color)))
+}
+
+pub fn Model.water(self, oases: [Cell], color: Color) -> Int {
   oases.sum(oasis => {
-    waves = @waves.filter(wave => wave.x == oasis.column and wave.y == oasis.row)
-    first = waves.map(wave => wave.tick).min() else return 0
-    tied = Set.of(waves.filter(wave => wave.tick == first).filter_map(wave => wave.owner))
+    (_, tied) = @first_to(oasis) else return 0
     if tied.has(color) { 12 / tied.size } else { 0 }
   })
 }
