@@ -270,6 +270,38 @@ test "a player sees the same whatever another has pushed" with scenarios {
   expect view_after("H6 W") == view_after("K5 N")
 }
 
+// Returns all that the others are sent around Ann's push in a game for four.
+fn others_views_after(push: Str) -> List<Text> {
+  var seen = List<Text>()
+  with_server(() => {
+    build_to_four_oases()
+    for (name, lines) in [
+      ("bo", "push K5 N\n"),
+      ("ann", "push {push}\n"),
+      ("cy", "map\npush A1 E\npush K5 S\ndomino G6 WE\npass\njoin 1\npush H6 W\npush H6 E\n"),
+      ("onlooker", "games\njoin 1\nmap\npush H6 W\n"),
+      ("ann", "leave\n"),
+      ("bo", "map\nleave\n"),
+      ("cy", "map\n"),
+      ("di", "map\ngames\n"),
+    ] {
+      reply = send(name, lines)
+      if name != "ann" { seen.push(reply) }
+    }
+
+    expect watch("di", "push H6 S\n").contains("\nred pushes {push}.\n")
+  })
+
+  seen
+}
+
+test "nobody can tell any push from another, in a game for four" with scenarios {
+  usual = others_views_after("H6 N")
+  for domino in ["H6 NESW", "I6 WE", "J6 WN", "J5 SE", "K5 WN", "F3 EN", "E4 SW", "J9 WS"] {
+    for end in domino[3..].chars { expect others_views_after("{domino[..2]} {end}") == usual }
+  }
+}
+
 test "pushes that are sent at once both count, and the collapse is played once" with scenarios {
   with_server(() => {
     build_to_an_oasis()
