@@ -345,6 +345,26 @@ test "a silent player loses the rest of their turn, and then their push" with sc
   })
 }
 
+test "a move that races the clock ends just one turn" with scenarios {
+  var headlines = Set<Text>()
+  for step in 0..20 {
+    with_server(() => {
+      begin_game()
+      wait(299s + 100ms * step)
+      is_refused = send("ann", "pass\n").ends_with("error: it isn't your turn\n")
+      wait(2s)
+
+      news = receive("bo")
+      headline = if is_refused { "Time is up for red.\n" } else { "red passes.\n" }
+      expect news.starts_with(headline)
+      expect news.count("Turn ") == 1 and news.ends_with("blue may stand 3 pieces.\n")
+      headlines.add(headline)
+    })
+  }
+
+  expect headlines.size == 2  // Each side won some of the races.
+}
+
 test "the pushes have one clock, whatever happens while it runs" with scenarios {
   with_server(() => {
     build_to_four_oases()
@@ -384,6 +404,65 @@ test "a player's dominoes outlast a turn that runs out, and a player who leaves"
 
       """)
     expect ending.ends_with("Water: red 0, blue 12, green 0.\nGame over: blue wins.\n")
+  })
+}
+
+test "a line can have 256 bytes, and a blank one is ignored" with scenarios {
+  with_server(() => {
+    _ = receive("ann")
+    expect send("ann", "\n \r\n") == ""
+    expect send("ann", "{"games".pad_end(256)}{each("\n", "\r\n")}").starts_with("No game needs")
+    expect send("ann", "{"games".pad_end(257)}\n") == "error: that line is too long\n"
+  })
+}
+
+test "only the newest 50 open games are listed" with scenarios {
+  with_server(() => {
+    for i in 1..=52 { _ = send("host-{i}", "new 2 1 {i}\n") }
+    _ = send("ann", "join 52\n")
+    listed = send("ann", "games\n").lines().map(line => copy line.cut(':').0)
+    expect listed == List.filled_by(50, i => "game {i + 2}")
+  })
+}
+
+test "a player who stops reading is dropped, and holds up nobody" with scenarios {
+  with_server(() => {
+    _ = send("ann", "new 3\n")
+    for _ in 0..20 {
+      expect send("bo", "join 1\nleave\n".repeat(100)).count("You left the game.\n") == 100
+    }
+
+    unread = write_bytes_until("ann", "", 10s, reply => reply.is_closed())
+    expect unread.bytes().ends_with("\nerror: you fell too far behind\n") and unread.is_closed()
+    expect send("bo", "join 1\n") == "error: there's no such game\n"
+  })
+}
+
+test "a game of silent players ends by itself, even if one stops partway through a line"
+    with scenarios {
+  with_server(() => {
+    begin_game()
+    _ = send("ann", each("domino I6", "x".repeat(5000)))
+    wait(890s)
+    expect receive("bo").ends_with("Time to push, in secret. Waiting for red, blue.\n")
+    wait(15s)
+    ending = receive("bo")
+    expect ending.starts_with(
+      "Time is up for red, blue.\nred makes no push.\nblue makes no push.\n"
+    )
+    expect ending.ends_with("Water: red 0, blue 0.\nGame over: nobody reached an oasis.\n")
+  })
+}
+
+test "the options set the time for a move, and the pace of a collapse" with scenarios {
+  settings: List<Str> = ["--listen", "127.0.0.1:8090", "--move-time", "20s", "--tick", "2s"]
+  scenarios.run(main, settings: settings, () => {
+    build_to_an_oasis()
+    since = checkpoint()
+    _ = send("ann", "push I6 E\n")
+    expect watch("ann").starts_with("Time is up for blue.\n")
+    elapsed_ms = checkpoint().at - since.at
+    expect 19_000 + 15 * 2000 <= elapsed_ms < 22_000 + 15 * 2000
   })
 }
 
