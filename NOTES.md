@@ -25,6 +25,7 @@ The game's own rules are in src/rules.txt, which README.md links to.
 - Pushes of one domino in the same direction count as one.
 - A game begins when its last seat is taken. Seats fill, and turns go, in the order red, blue, green, yellow.
 - A player who leaves or disconnects can't return to a game that has begun. Their turns are skipped, but their dominoes, and a push that they had chosen, stay and can still win. A game ends unscored when its last player leaves.
+- Each turn has one clock, however many pieces are stood in it, and all the pushes share one. Nothing restarts a clock, and the server looks at them once a second.
 - A player whose time is up loses the rest of that turn, or their push, and keeps their seat.
 - Players with equal water share the win. If no oasis is reached, nobody wins.
 - A command that's typed during a collapse runs after it. A shutdown plays the rest of a collapse at once, and loses the games that aren't over.

@@ -53,18 +53,44 @@ A full game, such as `new 2`, has six turns each on a random map.
 
 ## What's proved
 
-- A domino falls at most once, and only when it's pushed or a neighbor lands on one of its ends. Every push and every such blow counts, unless the domino has already been hit.
+**The collapse**
+- A domino falls at most once, and only when it's pushed or a neighbor lands on one of its ends. Every such blow counts, unless the domino has already been hit. A collapse always ends.
 - A fall is faster downhill and slower uphill. A struck domino falls toward its other ends, and one that's hit two ways on one tick passes nothing on.
 - The collapse depends only on the map, the field's shape and which pushes were made. Owners, and the order of building and pushing, can't change it.
-- An oasis that a player's domino reaches goes to exactly those whose dominoes reach it first. Each gets one equal share, and the shares add up to 12.
-- Only the color whose turn it is can build or pass. A new domino is that color's and touches the field, and no domino is removed, changes hands or loses an end. A refused piece changes nothing.
-- A push can't replace one that's been chosen, or end the game while another seated player has yet to choose. A game gives out its pushes only once it's over.
+- A finished game's collapse is that of its own field, and every player's push counts in it.
+
+**The score**
+- A map has seven different oases, each at least five steps from the hub.
+- An oasis that a player's domino reaches is awarded once, to exactly those whose dominoes reach it first. Each gets one equal share, and the shares add up to 12.
+- A color's water is the sum of its shares. The winners are all those who have the most, if they have any.
+
+These two groups stop at the falls, the awards and the list of winners. Putting those together in the text that players read is only tested.
+
+**A game**
+- Only the color whose turn it is can build or pass, and it can stand just the pieces that fit. A piece stands where it was put, and a new domino is that color's and touches the field. A refused move changes nothing.
+- No domino is removed, changes hands or loses an end, whoever moves, leaves or runs out of time.
+- Turns go in order among the seated players, and end with a third piece, a pass, leaving or running out of time. A game never goes back, so each wait that runs out brings its end nearer.
+- When it's time to push, each player can push once, at any end of any domino. Nothing in the game changes or drops that push. The game ends when all the seated players have chosen, and no sooner unless the time runs out.
+
+**The secret**
+- A game gives out its pushes only once it's over. Until then, the news of a move, a refusal, the map, the status and the game's summary are the same whichever pushes were chosen.
+
+This covers the events and reports that src/secrecy.stet lists. It doesn't cover anything that the lobby or a connection adds to them, or how long a reply takes.
+
+**The lobby**
+- A client's move is made for the color of its seat, and changes no other game. Nothing that the lobby does takes a domino out of a game that's still going.
+- Each turn has one clock, and the pushes share one. It's set to the move time as that stage begins, and nothing restarts or stops it. The check of the clocks leaves a game alone until its time is up.
+
+These would also hold of a lobby that refused every move, or never looked at its clocks. That it does neither is only tested.
 
 ## What's only tested
 
-- Which cells are neighbors, and the exact times of falls. The proofs take these from the code. A separate model checks them, along with each player's total, on 200 random fields.
-- That a collapse comes to an end, and who wins the game.
-- Making maps, accepting legal moves and refusing the other illegal ones, the order of turns, and going on without a player who has left or run out of time.
-- All of the server: reading commands, matching clients to colors, drawing the map, reporting the collapse, and that nothing sent to a player depends on another's secret push.
+- The exact times of falls, which the proofs take from the code. A separate model checks them, along with each player's total, on 200 random fields.
+- The path from a client's line to the text that's sent: reading commands, seating clients, acting on a deadline or a dropped connection, and reporting the collapse and the winners. A referee that's written from the rules predicts all that the players are told in 30 random games for two to four, apart from the opening and the wording of refusals. It borrows the real code that makes and draws the map, and that fits pieces.
+- That the whole server sends the others the same text whatever a player has pushed, for 18 pushes in a game for four.
+- The rest of making maps, and drawing them.
+- The pace of a collapse, races for a seat or with the clock, slow and silent clients, the limits on lines and lists, and shutting down.
 
-Overflows and indexes that aren't proved safe are checked at run time. If such a check fails during a command, the command is undone and only that client is disconnected.
+## What's checked at run time
+
+Overflows, indexes and lookups that aren't proved safe. The proofs are about the calls in which none of those checks fails. If one fails during a command, the command is undone and only that client is disconnected.
