@@ -6,8 +6,11 @@ import server/scenarios { checkpoint, close, send_sigterm, wait, write_bytes, wr
 import ./field { Color }
 import ./referee { Action, Referee }
 
-fn with_server(scenario: fn()) {
-  scenarios.run(main, settings: ["--listen", "127.0.0.1:8090"], scenario)
+fn with_server(scenario: fn()) { with_options("", scenario) }
+
+fn with_options(options: Str, scenario: fn()) {
+  arguments = "--listen 127.0.0.1:8090 {options}"
+  scenarios.run(main, settings: arguments.words().list(), scenario)
 }
 
 // Sends text on the named connection, which stays open, and returns what arrives within a second.
@@ -455,14 +458,24 @@ test "a game of silent players ends by itself, even if one stops partway through
 }
 
 test "the options set the time for a move, and the pace of a collapse" with scenarios {
-  settings: List<Str> = ["--listen", "127.0.0.1:8090", "--move-time", "20s", "--tick", "2s"]
-  scenarios.run(main, settings: settings, () => {
+  with_options("--move-time 20s --tick 2s", () => {
     build_to_an_oasis()
     since = checkpoint()
     _ = send("ann", "push I6 E\n")
     expect watch("ann").starts_with("Time is up for blue.\n")
     elapsed_ms = checkpoint().at - since.at
     expect 19_000 + 15 * 2000 <= elapsed_ms < 22_000 + 15 * 2000
+  })
+}
+
+test "a player who waited long for the last push can stay for another game" with scenarios {
+  with_options("--move-time 1h", () => {
+    build_to_an_oasis()
+    _ = send("ann", "push H6 E\n")
+    wait(40m)
+    _ = send("bo", "push H6 E\n")
+    expect watch("ann").ends_with("Game over: blue wins.\n")
+    expect send("ann", "new 2\n").contains("red joins game 2")
   })
 }
 
