@@ -479,6 +479,41 @@ test "a player who waited long for the last push can stay for another game" with
   })
 }
 
+test "however a player's game ends, they may then be silent for 30 minutes" with scenarios {
+  with_options("--move-time 45m --tick {each("250ms", "10s")}", () => {
+    build_to_an_oasis()
+    _ = send("ann", "push H6 E\n{each("", "ma")}")
+    wait(each(1m, 40m))
+    match each("push", "leave", "time") {
+      "push" => _ = send("bo", "push H6 E\n")
+      "leave" => close("bo")
+      else => {}
+    }
+
+    expect write_bytes_until("ann", "", 1h, reply => reply.contains("Game over"))
+      .bytes()
+      .ends_with("Game over: blue wins.\n")
+    expect_30_minutes_of_silence("ann")
+  })
+}
+
+test "outside a game, each line gives a client another 30 minutes" with scenarios {
+  with_server(() => {
+    _ = send("ann", each("", "new 2\n"))
+    wait(20m)
+    _ = send("ann", each("leave\n", "leave\n\n", "leave\ngam"))
+    expect_30_minutes_of_silence("ann")
+  })
+}
+
+fn expect_30_minutes_of_silence(connection: Str) {
+  wait(29m + 55s)
+  expect receive(connection) == ""
+  wait(5s)
+  reply = write_bytes(connection, "", 1s)
+  expect reply.bytes() == "You were silent for too long. Goodbye.\n" and reply.is_closed()
+}
+
 test "the rules and the commands are explained in 80 columns" with scenarios {
   with_server(() => {
     text = send("ann", "rules\nhelp\n")
