@@ -31,4 +31,4 @@ The game's own rules are in src/rules.txt, which README.md links to.
 - A command that's typed during a collapse runs after it. A shutdown plays the rest of a collapse at once, and loses the games that aren't over.
 - Commands ignore case. A refused one gets a line that begins with `error:`, and the connection stays open. A line can have up to 256 bytes.
 - `games` lists the newest 50 games that need players. Anyone who can connect may join one.
-- A client is disconnected after 30 minutes of silence outside a game, or when it's 64 KB behind in reading.
+- A client is disconnected after 30 minutes outside a game without sending a line, or when it's 64 KB behind in reading. Time in a seat, or watching a collapse, doesn't count.

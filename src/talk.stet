@@ -16,7 +16,7 @@ const rules: Str = embed "rules.txt"
 const greeting = "Welcome to Dominoes Across the Dunes. Try: rules, help, games or new 2"
 
 pub const options: listener.Options = listener.Options {
-  idle_timeout: lobby_idle_timeout,
+  idle_timeout: forever,  // It would count the time in a seat too, so next_line has its own.
   shutdown_timeout: 4s,
   files_per_connection: 0,
   memory_per_connection: 128 << 10,
@@ -93,15 +93,18 @@ fn obey(client: ClientId, line: Str) {
 fn next_line(edit connection: listener.Connection, client: ClientId) -> Text? {
   // A player may wait a long time for the others. TCP keepalive drops one whose link has died.
   is_seated = shared_state.read(Shared, state => state.is_seated(client))
-  connection.idle_timeout = if is_seated { forever } else { lobby_idle_timeout }
+  patience = if is_seated { forever } else { lobby_idle_timeout }
 
   connection.mark_idle()  // A shutdown doesn't wait for a connection that is between commands.
-  line = connection.read_line_or(
-    max_line_size,
-    output_added.derive(client),
-    () => shared_state.read(Shared, state => state.has_output(client)),
+  line = tasks.limit_waits(
+    patience,
+    () => connection.read_line_or(
+      max_line_size,
+      output_added.derive(client),
+      () => shared_state.read(Shared, state => state.has_output(client)),
+    ),
   ) catch :too_long {
-    connection.skip_line()
+    tasks.limit_waits(patience, () => connection.skip_line())
     tell(client, "error: that line is too long")
     return none
   }
