@@ -419,6 +419,15 @@ test "a line can have 256 bytes, and a blank one is ignored" with scenarios {
   })
 }
 
+test "a player who is partway through too long a line is told that the game has begun"
+    with scenarios {
+  with_server(() => {
+    _ = send("ann", "new 2\n{"x".repeat(300)}")
+    _ = send("bo", "join 1\n")
+    expect receive("ann").ends_with("Turn 1 of 6: red may stand 3 pieces.\n")
+  })
+}
+
 test "only the newest 50 open games are listed" with scenarios {
   with_server(() => {
     for i in 1..=52 { _ = send("host-{i}", "new 2 1 {i}\n") }
