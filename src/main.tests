@@ -428,6 +428,26 @@ test "a player who is partway through too long a line is told that the game has 
   })
 }
 
+test "an unfinished line of any size holds up no news, and gets one reply when it ends"
+    with scenarios {
+  size = each(5, 255, 256, 257, 258, 513, 5000, 100_000)
+  with_server(() => {
+    build_to_an_oasis()
+    _ = send("ann", "push H6 E\n")
+    _ = receive("bo")
+
+    // It ends in a command, which mustn't be run if the line is too long.
+    line = "games".pad_start(size)
+    cut = each(1, size / 2, size - 5)
+    expect send("ann", line[..cut]) == "" and send("ann", line[cut..]) == ""
+    expect watch("bo", "push H6 E\n") == watch("ann")
+
+    no_games = "No game needs players. Start one with: new 2\n"
+    reply: Str = if size <= 256 { no_games } else { "error: that line is too long\n" }
+    expect send("ann", "{each("\n", "\r\n")}games\n") == reply + no_games
+  })
+}
+
 test "only the newest 50 open games are listed" with scenarios {
   with_server(() => {
     for i in 1..=52 { _ = send("host-{i}", "new 2 1 {i}\n") }
@@ -491,7 +511,7 @@ test "a player who waited long for the last push can stay for another game" with
 test "however a player's game ends, they may then be silent for 30 minutes" with scenarios {
   with_options("--move-time 45m --tick {each("250ms", "10s")}", () => {
     build_to_an_oasis()
-    _ = send("ann", "push H6 E\n{each("", "ma")}")
+    _ = send("ann", "push H6 E\n{"x".repeat(each(0, 2, 300))}")
     wait(each(1m, 40m))
     match each("push", "leave", "time") {
       "push" => _ = send("bo", "push H6 E\n")
@@ -510,7 +530,7 @@ test "outside a game, each line gives a client another 30 minutes" with scenario
   with_server(() => {
     _ = send("ann", each("", "new 2\n"))
     wait(20m)
-    _ = send("ann", each("leave\n", "leave\n\n", "leave\ngam"))
+    _ = send("ann", "leave\n{each("", "\n", "gam", "x".repeat(300))}")
     expect_30_minutes_of_silence("ann")
   })
 }
