@@ -37,12 +37,24 @@ fn tell(client: ClientId, lines: Str) {
 pub fn handle_connection(edit connection: listener.Connection, tick: Duration) {
   session = Session { client: shared_state.change(Shared, (state, _) => state.connect()) }
   tell(session.client, greeting)
+  var is_too_long = false  // whether the start of the line that's arriving has been dropped
   loop {
     outbox = shared_state.change(Shared, (state, _) => state.take_output(session.client))
     for message in outbox.messages { deliver(edit connection, message, tick) }
     if outbox.is_last { return }
 
-    line = next_line(edit connection, session.client) else continue
+    // A long line is dropped as it arrives. `skip_line` would hold up news until it ended.
+    input = next_line(edit connection, session.client) catch :too_long {
+      connection.skip(connection.buffered().find_or_end('\n'))
+      is_too_long = true
+      continue
+    }
+
+    line = input else continue
+    if replace(edit is_too_long, false) {
+      tell(session.client, "error: that line is too long")
+      continue
+    }
 
     // People mistype, so a bad line doesn't close the connection.
     obey(session.client, line) catch e {
@@ -103,11 +115,7 @@ fn next_line(edit connection: listener.Connection, client: ClientId) -> Text? {
       output_added.derive(client),
       () => shared_state.read(Shared, state => state.has_output(client)),
     ),
-  ) catch :too_long {
-    tasks.limit_waits(patience, () => connection.skip_line())
-    tell(client, "error: that line is too long")
-    return none
-  }
+  )
 
   (try line).utf8_lossy()
 }
