@@ -257,6 +257,16 @@ test "a shutdown hurries a collapse, so that its players learn who won" with sce
   })
 }
 
+test "a shutdown hurries a slow collapse too" with scenarios {
+  with_options("--tick 5s", () => {
+    build_to_an_oasis()
+    _ = send("ann", "push H6 E\n")
+    _ = send("bo", "push H6 E\n")
+    send_sigterm()
+    expect watch("bo").contains("Game over: blue wins.\n")
+  })
+}
+
 // Returns all that Bo can see once Ann has chosen this push.
 fn view_after(push: Str) -> Text {
   var seen = ""
