@@ -267,6 +267,33 @@ test "a shutdown hurries a slow collapse too" with scenarios {
   })
 }
 
+test "at any pace and any point in a collapse, a shutdown shows all the rest at once"
+    with scenarios {
+  var whole = ""
+  with_server(() => {
+    build_to_an_oasis()
+    _ = send("ann", "push H6 E\n")
+    _ = receive("bo")
+    whole = watch("bo", "push H6 E\n")
+  })
+
+  tick = each(250ms, 2s, 5s, 1m)
+  with_options("--tick {tick}", () => {
+    build_to_an_oasis()
+    _ = send("ann", "push H6 E\n")
+    _ = receive("bo")
+    start = send("bo", "push H6 E\n")
+    wait(tick * each(0, 4, 5, 19))
+
+    since = checkpoint()
+    send_sigterm()
+    elapsed_ms = checkpoint().at - since.at
+    expect start + receive("bo") == "{whole}The server is shutting down. Goodbye.\n"
+    expect receive("ann") == "{whole}The server is shutting down. Goodbye.\n"
+    expect since.exit_codes() == [0] and elapsed_ms < 1000
+  })
+}
+
 // Returns all that Bo can see once Ann has chosen this push.
 fn view_after(push: Str) -> Text {
   var seen = ""
