@@ -72,10 +72,11 @@ pub fn handle_connection(edit connection: listener.Connection, tick: Duration) {
 
 // No line is read during a pause, so a command that's typed during a collapse runs after it.
 fn deliver(edit connection: listener.Connection, message: Message, tick: Duration) {
-  for _ in 0..message.pause_ticks {
-    if listener.is_draining() { break }
+  if message.pause_ticks > 0 {
     connection.flush()
-    _ = tasks.sleep(tick)
+
+    // A shutdown ends this pause, and all later ones.
+    _ = tasks.limit_waits(tick * message.pause_ticks, () => Signal.wait_for_term())
   }
 
   connection.send(message.text)
