@@ -294,6 +294,26 @@ test "at any pace and any point in a collapse, a shutdown shows all the rest at 
   })
 }
 
+// Sends SIGTERM, and acts while the server is stopping.
+fn during_shutdown(act: fn()) {
+  _ = tasks.all(
+    () => {
+      wait(200ms)
+      act()
+    },
+    () => send_sigterm(),
+  )
+}
+
+test "a player whom a shutdown cuts off doesn't forfeit their push" with scenarios {
+  with_server(() => {
+    build_to_an_oasis()
+    _ = send("ann", "push H6 E\nma")
+    during_shutdown(() => _ = send("bo", "map\n"))
+    expect receive("ann") == "The server is shutting down. Goodbye.\n"
+  })
+}
+
 // Returns all that Bo can see once Ann has chosen this push.
 fn view_after(push: Str) -> Text {
   var seen = ""
