@@ -314,6 +314,28 @@ test "a player whom a shutdown cuts off doesn't forfeit their push" with scenari
   })
 }
 
+test "at no stage does a shutdown make anyone leave, or run out of time" with scenarios {
+  with_server(() => {
+    match each("gathering", "building", "pushing") {
+      "gathering" => {
+        _ = send("ann", "new 3\n")
+        _ = send("bo", "join 1\n")
+      }
+      "building" => begin_game()
+      else => {
+        build_to_an_oasis()
+        _ = send("ann", "push H6 E\n")
+      }
+    }
+
+    // Ann's unfinished line keeps her there to the end. Bo is cut off once he has had a reply.
+    _ = send("ann", "ma")
+    wait(each(0s, 298s))
+    during_shutdown(() => _ = send("bo", each("", "map\n", "ma")))
+    expect receive("ann") == "The server is shutting down. Goodbye.\n"
+  })
+}
+
 // Returns all that Bo can see once Ann has chosen this push.
 fn view_after(push: Str) -> Text {
   var seen = ""
