@@ -28,7 +28,7 @@ The game's own rules are in src/rules.txt, which README.md links to.
 - Each turn has one clock, however many pieces are stood in it, and all the pushes share one. Nothing restarts a clock, and the server looks at them once a second.
 - A player whose time is up loses the rest of that turn, or their push, and keeps their seat.
 - Players with equal water share the win. If no oasis is reached, nobody wins.
-- A command that's typed during a collapse runs after it. A shutdown plays the rest of a collapse at once, and loses the games that aren't over.
+- A command that's typed during a collapse runs after it. A shutdown plays the rest of a collapse at once, and loses the games that aren't over. It stops the clocks, and a player whom it cuts off doesn't count as leaving.
 - Commands ignore case. A refused one gets a line that begins with `error:`, and the connection stays open. A line can have up to 256 bytes.
 - `games` lists the newest 50 games that need players. Anyone who can connect may join one.
 - A client is disconnected after 30 minutes outside a game without sending a line, or when it's 64 KB behind in reading. Time in a seat, or watching a collapse, doesn't count.

@@ -2,6 +2,7 @@
 // on a draft, so if it fails or panics, the state stays as it was and nobody is told anything.
 import shared_state { SharedState, Table, Tx, Visitor }
 import tasks
+import server/listener
 import ./field { Color }
 import ./game { Game, Setup, Stage }
 import ./moves { Move }
@@ -175,9 +176,9 @@ pub fn Lobby.make_move(edit self, edit tx: Tx, client: ClientId, move: Move) {
   @announce(edit tx, seat.game, before, news)
 }
 
-// Runs for as long as the server does, so that a silent player can't hold up a game.
+// Runs until a shutdown begins, so that a silent player can't hold up a game.
 pub fn enforce_deadlines() {
-  while tasks.sleep(1s) is :woke {
+  while tasks.sleep(1s) is :woke and not listener.is_draining() {
     now = Clock.monotonic()
     late =
       shared_state.read(Shared, state => state.rooms.keys_where((_, room) => room.is_late(now)))

@@ -27,6 +27,8 @@ pub const options: listener.Options = listener.Options {
 unique type Session { client: ClientId } cleanup disconnect(client)
 
 fn disconnect(client: ClientId) {
+  // A player whom a shutdown cuts off keeps their seat, or the game would be decided without them.
+  if listener.is_draining() { return }
   shared_state.change(Shared, (state, tx) => state.disconnect(edit tx, client))
 }
 
