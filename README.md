@@ -78,7 +78,7 @@ These two groups stop at the falls, the awards and the list of winners. Putting 
 This covers the events and reports that src/secrecy.stet lists. It doesn't cover anything that the lobby or a connection adds to them, or how long a reply takes.
 
 **The lobby**
-- A client's move is made for the color of its seat, and changes no other game. Nothing that the lobby does takes a domino out of a game that's still going.
+- A client's move is made for the color of its seat, and changes no other game. Nothing that the lobby does takes a domino out of a game that's still going, or closes a game that still has two players before it's time to push.
 - Each turn has one clock, and the pushes share one. It's set to the move time as that stage begins, and nothing restarts or stops it. The check of the clocks leaves a game alone until its time is up.
 
 These would also hold of a lobby that refused every move, or never looked at its clocks. That it does neither is only tested.

@@ -43,7 +43,9 @@ pub type Lobby {
   last_game: GameId = 0,
 }
   claim every method except [visit_tables, announce] {
-    if succeeds { is_fair_change(old self, self) }
+    if succeeds {
+      is_fair_change(old self, self) and closes_no_game_early(old self, self)
+    }
   }
 
 // No game loses a domino. Each turn has one clock, and so do the pushes: it's set as that stage
@@ -57,6 +59,15 @@ spec fn is_fair_change(before: Lobby, after: Lobby) -> Bool {
         } else {
           now.deadline is not none
         }
+    }
+  }
+}
+
+// While a game has two players, it isn't closed before the time to push.
+spec fn closes_no_game_early(before: Lobby, after: Lobby) -> Bool {
+  every id in 1..=before.last_game {
+    if before.rooms.get(id) is some(was) and not after.rooms.has(id) {
+      was.members.size <= 1 or was.game.stage is :pushing | :over
     }
   }
 }
@@ -240,6 +251,8 @@ fn Lobby.announce(edit self, edit tx: Tx, id: GameId, before: Stage, news: Str) 
 
 // Shows the collapse to a game's players, who are then free to join another.
 fn Lobby.finish(edit self, edit tx: Tx, id: GameId, frames: [Frame]) {
+  proved require @rooms.get(id)?.game.stage == :over
+
   var shown_tick = 0
   for frame in frames {
     @tell_room(edit tx, id, frame.lines, frame.tick - shown_tick)
