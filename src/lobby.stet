@@ -48,17 +48,26 @@ pub type Lobby {
     }
   }
 
-// No game loses a domino. Each turn has one clock, and so do the pushes: it's set as that stage
-// begins, and nothing restarts or stops it.
+  // Each stage's clock is set to the whole move time as that stage begins.
+  claim every method { @move_time == old @move_time }
+  claim every method except [visit_tables, announce] {
+    every id in 1..=old @last_game {
+      if succeeds
+          and (old @rooms).get(id) is some(was)
+          and @rooms.get(id) is some(now)
+          and now.game.stage != was.game.stage {
+        last Clock.monotonic returned time and now.deadline == time + @move_time
+      }
+    }
+  }
+
+// No game loses a domino. Each turn has one clock, and so do the pushes, and nothing restarts or
+// stops it.
 spec fn is_fair_change(before: Lobby, after: Lobby) -> Bool {
   every id in 1..=before.last_game {
     if before.rooms.get(id) is some(was) and after.rooms.get(id) is some(now) {
       field.keeps_dominoes(was.game.field, now.game.field)
-        and if now.game.stage == was.game.stage {
-          now.deadline == was.deadline
-        } else {
-          now.deadline is not none
-        }
+        and (now.game.stage != was.game.stage or now.deadline == was.deadline)
     }
   }
 }
