@@ -198,6 +198,9 @@ pub fn Lobby.make_move(edit self, edit tx: Tx, client: ClientId, move: Move) {
 
 // Runs until a shutdown begins, so that a silent player can't hold up a game.
 pub fn enforce_deadlines() {
+  // A game is judged late by a time that has really come.
+  claim before Lobby.move_on_if_late(_, _, _, time) { Clock.monotonic returned time }
+
   while tasks.sleep(1s) is :woke and not listener.is_draining() {
     now = Clock.monotonic()
     late =

@@ -6,6 +6,8 @@ import tasks
 import server/listener
 import ./lobby { Shared }
 import ./talk
+import ./game
+import ./moves
 
 type MoveTime = Duration where it >= 1s, "has to be at least 1s"
 
@@ -15,6 +17,16 @@ data Options is cli.Cli {
   tick: Duration = 250ms,    // how long each tick of a collapse is shown
   move_time: MoveTime = 5m,  // how long a player has for a turn, or to push
 }
+
+// Only the clock ends a wait, only leaving gives up a seat, and only a player's own move builds,
+// passes or pushes.
+claim never uses game.Game.stop_waiting except [lobby.Lobby.move_on_if_late]
+claim never uses lobby.Lobby.move_on_if_late except [lobby.enforce_deadlines]
+claim never uses game.Game.leave except [lobby.Lobby.vacate]
+claim never uses game.Game.stand except [moves.make]
+claim never uses game.Game.pass except [moves.make]
+claim never uses game.Game.choose_push except [moves.make]
+claim never uses moves.make except [lobby.Lobby.make_move]
 
 // The exit code is 2 for a bad option, and 1 for any other failure.
 fn main() {
