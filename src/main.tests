@@ -67,6 +67,19 @@ test "a game is listed until it's full, and then it begins" with scenarios {
   })
 }
 
+test "a game with no seed gets a fresh one, which makes the same map again" with scenarios {
+  with_server(() => {
+    var seeds = Set<Text>()
+    for round in 0..5 {
+      seed = send("ann", "new 2\n").cut_text("seed ").1?.lines().first() else panic("no seed")
+      seeds.add(copy seed)
+      _ = send("bo", "new 2 6 {seed}\n")
+      expect send("ann", "map\nleave\n") == send("bo", "map\nleave\n")
+      expect seeds.size == round + 1
+    }
+  })
+}
+
 test "of three clients that race for the last seat, one gets it" with scenarios {
   with_server(() => {
     _ = send("ann", "new 2\n")
