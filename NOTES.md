@@ -6,6 +6,8 @@
 - **What is "head on" at a bend or a fork?** Two waves that enter one domino by different ends on the same tick stop each other, whichever ends those are. So do two pushes of one domino in different directions.
 - **Is a crossing one domino?** It's two, one over the other. Each has its own owner, and falls at most once.
 - **How is a tie shared?** Equally among the tied colors, however many dominoes each has in the tie.
+- **Should strangers be limited?** Nothing limits joining, or how long a game waits for players. So one client that joins and leaves very fast can send a waiting host more news than they can read, which disconnects them, and 50 idle games hide all older ones from `games`. The alternative is a limit on each address, or games that need an invitation.
+- **Should the map show which way each color runs at a crossing?** It shows who is on top, so `R2B` looks the same whether red runs east and west or north and south. Players have to remember, though it can decide an oasis. The alternative is a mark for the top domino's direction.
 
 ## Rules that must always hold
 1. A domino falls at most once, and only when it's pushed or a neighbor strikes it.

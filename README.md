@@ -75,7 +75,7 @@ These two groups stop at the falls, the awards and the list of winners. Putting 
 **The secret**
 - A game gives out its pushes only once it's over. Until then, the news of a move, a refusal, the map, the status and the game's summary are the same whichever pushes were chosen.
 
-This covers the events and reports that src/secrecy.stet lists. It doesn't cover anything that the lobby or a connection adds to them, or how long a reply takes.
+This covers the events and reports that src/secrecy.stet lists. It doesn't cover anything that the lobby or a connection adds to them, or how long a reply takes, which varies by a few microseconds with the cell that's named.
 
 **The lobby**
 - A client's move is made for the color of its seat, and changes no other game. Nothing that the lobby does takes a domino out of a game that's still going, or closes a game that still has two players before it's time to push.

@@ -4,7 +4,7 @@ import ./grid { Cell, column_count, row_count }
 
 const oasis_count = 7
 const dune_count = 9
-const min_steps_from_middle = 5  // Nobody can reach an oasis in the first turn.
+const min_steps_from_middle = 5  // The first player can't reach an oasis in one turn.
 const min_steps_between_oases = 4
 
 pub type Seed = Int where 0 <= it
