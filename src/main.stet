@@ -4,10 +4,10 @@ import cli
 import net
 import tasks
 import server/listener
-import ./lobby { Shared }
-import ./talk
 import ./game
+import ./lobby { Shared }
 import ./moves
+import ./talk
 
 type MoveTime = Duration where it >= 1s, "has to be at least 1s"
 
