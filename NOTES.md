@@ -1,11 +1,6 @@
 # Notes
 
 ## Open questions about the spec
-- **Whose is an oasis?** "The first domino to reach it" is read as the domino that falls into it. Who pushed, and who built the rest of the line, don't count.
-- **What may be pushed?** Any domino, of any color. The player also names the end that it falls toward.
-- **What is "head on" at a bend or a fork?** Two waves that enter one domino by different ends on the same tick stop each other, whichever ends those are. So do two pushes of one domino in different directions.
-- **Is a crossing one domino?** It's two, one over the other. Each has its own owner, and falls at most once.
-- **How is a tie shared?** Equally among the tied colors, however many dominoes each has in the tie.
 - **Should strangers be limited?** Nothing limits joining, or how long a game waits for players. So one client that joins and leaves very fast can send a waiting host more news than they can read, which disconnects them, and 50 idle games hide all older ones from `games`. The alternative is a limit on each address, or games that need an invitation.
 - **Should the map show which way each color runs at a crossing?** It shows who is on top, so `R2B` looks the same whether red runs east and west or north and south. Players have to remember, though it can decide an oasis. The alternative is a mark for the top domino's direction.
 
@@ -20,6 +15,11 @@
 
 ## Other rules that a player would notice
 The game's own rules are in src/rules.txt, which README.md links to.
+- An oasis goes by the domino that falls into it. Who pushed, and who built the rest of the line, don't count.
+- A player may push any domino, of any color, and names the end that it falls toward.
+- Two waves that enter one domino by different ends on the same tick stop each other, whichever ends those are. So do two pushes of one domino in different directions.
+- A crossing is two dominoes, one over the other. Each has its own owner, and falls at most once.
+- A tie at an oasis is shared equally among the tied colors, however many dominoes each has in the tie.
 - The map is 15 by 11, with seven oases. Each is off the edge, at least five steps from the hub, and at least four from the others.
 - Nothing stands in an oasis, and a wave ends there. An end may point at nothing, or off the map.
 - The hub is nobody's. It has four ends, and can be pushed like any fork.
