@@ -186,6 +186,38 @@ test "a whole game is played, and its players can start another" with scenarios 
   })
 }
 
+// Blue crosses red's domino at K5, which has these ends. Returns the map as it's time to push.
+fn build_a_crossing(red_ends: Str) -> Text {
+  _ = send("ann", "new 2 2 3\n")
+  _ = send("bo", "join 1\n")
+  _ = send("ann", "domino I6 WE\nfork J6 NEW\ndomino K6 WN\n")
+  _ = send("bo", "domino J5 SE\npass\n")
+  _ = send("ann", "domino K5 {red_ends}\npass\n")
+  _ = send("bo", "crossing K5\npass\n")
+  _ = receive("ann")
+  send("ann", "map\n")
+}
+
+fn drawn_at_k5(text: Str) -> Text {
+  row = text.lines().first_where(line => line.starts_with(" 5 ")) else panic("no map")
+  copy row[53..58]
+}
+
+test "a crossing shows who runs east and west, and then who runs north and south" with scenarios {
+  (red_ends, push, standing, award, fallen) = each(
+    ("WE", "H6 E", "-R1B-", "tick 20: blue", "-r1b-"),
+    ("NS", "H6 E", "-B1R-", "tick 20: red", "-b1r-"),
+    ("NS", "K6 N", "-B1R-", "tick 7: red", "-B1r-"),
+  )
+  with_server(() => {
+    expect drawn_at_k5(build_a_crossing(red_ends)) == standing
+    _ = send("ann", "push {push}\n")
+    ending = watch("bo", "push {push}\n")
+    expect ending.contains("\n{award} WINS the oasis at K4\n")
+    expect drawn_at_k5(ending) == fallen
+  })
+}
+
 const four_players: List<Text> = ["ann", "bo", "cy", "di"]
 
 // In two turns, each color builds its own line from the hub to an oasis.
