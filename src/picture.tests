@@ -55,7 +55,7 @@ fn look_up(picture: Str, name: Str) -> Text {
 fn initial(color: field.Color) -> Text { color.name[..1].upper_ascii() }
 
 test "every cell can be found by its name, and shows what the legends say" {
-  var seen = ""
+  var seen = "", bridges = Set<Text>()
   for seed in 0..20 {
     var rng = random.new(seed)
     map = desert.generate(seed)
@@ -89,19 +89,28 @@ test "every cell can be found by its name, and shows what the legends say" {
 
       is_jammed = spots.any(spot => hits.get(spot)?.toward.count() == 0)
       expect shown[3..4] == if is_jammed { "X" } else { height }
-      for (spot, at) in [(spots[0], 2), (spots[1], 4)] {
-        domino = standing.dominoes.get(spot) else {
-          expect shown[at] is ' ' | '-'
-          continue
-        }
 
+      // Each end leads to its own domino's letter. That's before the height, but for the ends that
+      // point north and south at a crossing. No other letter is shown.
+      dominoes = spots.filter(spot => standing.dominoes.has(spot))
+      expect shown.bytes.count(mark => "RBGYrbgy*".has(mark)) == dominoes.size
+      if dominoes.is_empty() { expect shown[2] == ' ' }
+      if dominoes.size < 2 { expect shown[4] == shown[5] }
+      for spot in dominoes {
+        domino = standing.dominoes[spot]
         upright = domino.owner.map(owner => initial(owner)) else "*"
         has_fallen = hits.get(spot) is some(hit) and hit.toward.count() > 0
-        expect shown[at..at + 1] == if has_fallen { upright.lower_ascii() } else { upright }
+        for end in domino.ends.list() {
+          at = if dominoes.size == 2 and end is :north | :south { 4 } else { 2 }
+          expect shown[at..at + 1] == if has_fallen { upright.lower_ascii() } else { upright }
+        }
+
+        if spot.level is :bridge and shown[2] != shown[4] { bridges.add(domino.ends.letters()) }
       }
     }
   }
 
   // The rarer cases really were tried.
   for mark in ["X", "(R)", "(B)", "(G)", "(Y)"] { expect seen.contains(mark) }
+  expect bridges.has("NS") and bridges.has("EW")
 }
