@@ -2,7 +2,6 @@
 
 ## Open questions about the spec
 - **Should strangers be limited?** Nothing limits joining, or how long a game waits for players. So one client that joins and leaves very fast can send a waiting host more news than they can read, which disconnects them, and 50 idle games hide all older ones from `games`. The alternative is a limit on each address, or games that need an invitation.
-- **Should the map show which way each color runs at a crossing?** It shows who is on top, so `R2B` looks the same whether red runs east and west or north and south. Players have to remember, though it can decide an oasis. The alternative is a mark for the top domino's direction.
 
 ## Rules that must always hold
 1. A domino falls at most once, and only when it's pushed or a neighbor strikes it.
@@ -12,6 +11,7 @@
 5. Nobody learns my push until everyone has chosen.
 6. Nobody builds out of turn or apart from the field, and nobody takes away a domino that I stood.
 7. A player who drops out or goes silent can't hold up my game for good.
+8. The map tells me whose domino has each end that it draws.
 
 ## Other rules that a player would notice
 The game's own rules are in src/rules.txt, which README.md links to.
@@ -24,6 +24,7 @@ The game's own rules are in src/rules.txt, which README.md links to.
 - Nothing stands in an oasis, and a wave ends there. An end may point at nothing, or off the map.
 - The hub is nobody's. It has four ends, and can be pushed like any fork.
 - At a crossing, the side in a push says which of its two dominoes is meant. Neither can become a fork.
+- On every map, a crossing's first letter is the domino that runs east and west, and its second the one that runs north and south. Each is in lower case if its own domino fell. Which is on top doesn't show.
 - Pushes of one domino in the same direction count as one.
 - A game begins when its last seat is taken. Seats fill, and turns go, in the order red, blue, green, yellow.
 - A player who leaves or disconnects can't return to a game that has begun. Their turns are skipped, but their dominoes, and a push that they had chosen, stay and can still win. A game ends unscored when its last player leaves.

@@ -210,7 +210,11 @@ test "a crossing shows who runs east and west, and then who runs north and south
     ("NS", "K6 N", "-B1R-", "tick 7: red", "-B1r-"),
   )
   with_server(() => {
-    expect drawn_at_k5(build_a_crossing(red_ends)) == standing
+    view = build_a_crossing(red_ends)
+    expect drawn_at_k5(view) == standing
+    expect view.contains("R2B is a crossing, where red runs east and west, and blue north")
+    expect view.lines().all(line => line.size < 80)
+
     _ = send("ann", "push {push}\n")
     ending = watch("bo", "push {push}\n")
     expect ending.contains("\n{award} WINS the oasis at K4\n")

@@ -8,7 +8,8 @@ import ./grid { Cell, Side }
 
 pub const legend = """
   Digits are the sand's height, and . is 0. (2) is an oasis, and * is the hub.
-  R B G Y are dominoes, and - | ' , are their ends. R2B is blue crossing red.
+  R B G Y are dominoes, and - | ' , are their ends.
+  R2B is a crossing, where red runs east and west, and blue north and south.
   """
 
 pub const aftermath_legend = """
@@ -62,7 +63,10 @@ fn draw_cell(desert: Desert, field: Field, hits: Hits, awards: [Award], cell: Ce
   east = if has_end(field, cell, :east) { "-" } else { " " }
   is_jammed = [sand, bridge].any(spot => hits.get(spot) is some(hit) and hit.is_jam())
   middle = if is_jammed { "X" } else { height }
-  "{west}{letter(field, hits, sand) else " "}{middle}{letter(field, hits, bridge) else east}{east}"
+
+  // At a crossing, the domino that runs east and west comes first.
+  (first, second) = if field.has_end(bridge, :west) { (bridge, sand) } else { (sand, bridge) }
+  "{west}{letter(field, hits, first) else " "}{middle}{letter(field, hits, second) else east}{east}"
 }
 
 fn letter(field: Field, hits: Hits, spot: Spot) -> Text? {
