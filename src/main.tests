@@ -4,6 +4,7 @@ import random
 import tasks
 import server/scenarios { checkpoint, close, send_sigterm, wait, write_bytes, write_bytes_until }
 import ./field { Color }
+import ./picture
 import ./referee { Action, Referee }
 
 fn with_server(scenario: fn()) { with_options("", scenario) }
@@ -585,16 +586,62 @@ test "only the newest 50 open games are listed" with scenarios {
   })
 }
 
-test "a player who stops reading is dropped, and holds up nobody" with scenarios {
+// A stranger joins game 1 and leaves it, this many hundred times, and reads their own replies.
+fn come_and_go(hundreds: Int, stranger: Str = "stranger") {
+  for _ in 0..hundreds {
+    expect send(stranger, "join 1\nleave\n".repeat(100)).count("You left the game.\n") == 100
+  }
+}
+
+// Returns all that's waiting for a client, who has to be still connected.
+fn catch_up(connection: Str) -> Text {
+  reply = write_bytes_until(connection, "", 2s, _ => false)
+  expect not reply.is_closed()
+  reply.bytes().utf8_lossy()
+}
+
+test "a host who stops reading keeps their game, and then learns the true count" with scenarios {
+  set_time_limit(120s)
   with_server(() => {
     _ = send("ann", "new 3\n")
-    for _ in 0..20 {
-      expect send("bo", "join 1\nleave\n".repeat(100)).count("You left the game.\n") == 100
-    }
+    come_and_go(500)
+    expect send("bo", "games\n").contains("\ngame 1: 1 of 3 players")
 
-    unread = write_bytes_until("ann", "", 10s, reply => reply.is_closed())
-    expect unread.bytes().ends_with("\nerror: you fell too far behind\n") and unread.is_closed()
-    expect send("bo", "join 1\n") == "error: there's no such game\n"
+    unread = catch_up("ann")
+    expect not unread.contains("error") and unread.ends_with("\nWaiting for 2 more players.\n")
+  })
+}
+
+test "a host who is behind in reading gets the whole opening, and can play" with scenarios {
+  with_server(() => {
+    _ = send("ann", "new 3\n")
+    come_and_go(20)
+    _ = send("bo", "join 1\n")
+    opening = send("cy", "join 1\n").cut_text("You are green.\n").1 else panic("no seat")
+    expect opening.contains("\n{picture.legend}\nYou have 300s for each turn, and to push.\n")
+    expect opening.ends_with("\nTurn 1 of 6: red may stand 3 pieces.\n")
+
+    unread = catch_up("ann")
+    expect not unread.contains("error") and unread.ends_with("1 more player.\n{opening}")
+    expect send("ann", "domino I6 WE\n").starts_with("red stands a domino at I6 EW.\n")
+  })
+}
+
+test "a host who keeps up is told of each join and each leave" with scenarios {
+  with_server(() => {
+    _ = send("ann", "new 3 6 3\n")
+    joined = "blue joins game 1: 2 of 3 players, 6 turns each, seed 3\nWaiting for 1 more player.\n"
+    left = "blue leaves.\nWaiting for 2 more players.\n"
+    _ = send("stranger", "join 1\n")
+    expect receive("ann") == joined
+    wait(1s)
+    _ = send("stranger", "leave\n")
+    expect receive("ann") == left
+
+    for _ in 0..10 {
+      come_and_go(2)
+      expect catch_up("ann") == (joined + left).repeat(200)
+    }
   })
 }
 
