@@ -1,5 +1,6 @@
 // These tests run the real main on a simulated network and clock, so a wait takes no time and a
 // race can be repeated.
+import net
 import random
 import tasks
 import server/scenarios { checkpoint, close, send_sigterm, wait, write_bytes, write_bytes_until }
@@ -642,6 +643,92 @@ test "a host who keeps up is told of each join and each leave" with scenarios {
       come_and_go(2)
       expect catch_up("ann") == (joined + left).repeat(200)
     }
+  })
+}
+
+// Unlike a named connection, this one can send without reading.
+fn connect_and_send(text: Str) -> net.Conn {
+  socket = net.connect("127.0.0.1", scenarios.port)
+  socket.add(text)
+  wait(1s)
+  socket
+}
+
+// Returns all that's waiting on a socket, or none if the server has ended the connection.
+fn read_all(socket: net.Conn) -> Text? {
+  var bytes = List<u8>()
+  loop {
+    match tasks.limit_waits(1s, () => Net.read(socket, edit bytes, 1 << 16)) {
+      :ok(_) => {}
+      :timed_out => return bytes.utf8_lossy()
+      else => return none
+    }
+  }
+}
+
+type Sequel = still_waiting | one_joins | game_begins | game_ends | host_leaves
+
+// A host types now and then, but reads nothing until the end. Returns the lines that they get.
+fn read_late(seed: Int, sequel: Sequel, has_strangers: Bool) -> List<Text> {
+  var rng = random.new(seed), heard = ""
+  with_server(() => {
+    host = connect_and_send("new 3 1 3\n")
+    for _ in 0..4 {
+      hundreds = rng.below(9)  // Five fill the socket.
+      if has_strangers { come_and_go(hundreds) }
+      host.add(["", "rules\n", "dance\nhelp\n", "new 2\nru"][rng.below(4)])
+      wait([0s, 59s, 61s, 40m][rng.below(4)])
+      host.add("\n")
+    }
+
+    wait(2m)
+    match sequel {
+      :still_waiting => {}
+      :one_joins => _ = send("bo", "join 1\n")
+      :game_begins | :game_ends => for name in ["bo", "cy"] { _ = send(name, "join 1\n") }
+      :host_leaves => host.add("leave\n")
+    }
+
+    wait(if sequel is :game_ends { 40m } else { 4m })
+    heard = read_all(host) else panic("the host was disconnected")
+  })
+
+  heard.lines().map(line => copy line)
+}
+
+fn is_count(line: Str) -> Bool { line.starts_with("Waiting for ") }
+
+fn without_news(lines: [Text]) -> List<Text> {
+  lines.filter(
+    line => not (is_count(line) or line.starts_with("blue joins") or line == "blue leaves.")
+  )
+}
+
+test "however late a host reads, strangers change nothing but the news of themselves"
+    with scenarios {
+  set_time_limit(120s)
+  sequel = each(Sequel.all)
+  seed = 3 * Int(sequel) + each(0..3)
+  quiet = read_late(seed, sequel, has_strangers: false)
+  busy = read_late(seed, sequel, has_strangers: true)
+  expect without_news(busy) == without_news(quiet)
+  expect busy.last_where(line => is_count(line)) == quiet.last_where(line => is_count(line))
+}
+
+test "a client that piles up replies is disconnected, whatever strangers have done" with scenarios {
+  with_server(() => {
+    _ = send("ann", "new 4\n")
+    client = connect_and_send(each("", "join 1\n"))
+    come_and_go(each(0, 1, 12))
+    client.add("rules\n".repeat(200))
+    for _ in 0..each(0, 3) {
+      come_and_go(1)
+      wait(20s)
+    }
+
+    wait(65s)
+    expect read_all(client) is none
+    expect send("ann", "games\n").contains("game 1: 1 of 4 players")
   })
 }
 
