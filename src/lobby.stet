@@ -121,6 +121,11 @@ pub fn Lobby.tell(edit self, edit tx: Tx, client: ClientId, lines: Str, pause_ti
   tx.wake_all(output_added.derive(client))
 }
 
+fn Lobby.tell_skippable(edit self, edit tx: Tx, client: ClientId, lines: Str) {
+  @clients.at_to_edit(client).outbox.add_skippable(lines)
+  tx.wake_all(output_added.derive(client))
+}
+
 // The client's own task calls this, and ends the connection once it has sent the farewell.
 pub fn Lobby.dismiss(edit self, client: ClientId, farewell: Str) {
   @clients.at_to_edit(client).outbox.end_with(farewell)
@@ -163,7 +168,7 @@ pub fn Lobby.join(edit self, edit tx: Tx, client: ClientId, id: GameId) {
 
   @clients.at_to_edit(client).seat = Seat { game: id, color }
   @tell(edit tx, client, "You are {color.name}.")
-  @announce(edit tx, id, :gathering, "{color.name} joins {summary}")
+  @announce(edit tx, id, :gathering, "{color.name} joins {summary}", joiner: client)
 }
 
 pub fn Lobby.leave(edit self, edit tx: Tx, client: ClientId) fails Mistake {
@@ -234,7 +239,14 @@ fn Lobby.move_on_if_late(edit self, edit tx: Tx, id: GameId, now: MonotonicTime)
 }
 
 // Every change to a game ends here. Its players are told what happened, and what comes next.
-fn Lobby.announce(edit self, edit tx: Tx, id: GameId, before: Stage, news: Str) {
+fn Lobby.announce(
+  edit self,
+  edit tx: Tx,
+  id: GameId,
+  before: Stage,
+  news: Str,
+  joiner: ClientId? = none,
+) {
   claim keeps_other_rooms(old self, self, id)
   claim if @rooms.get(id) is some(now) {
     (old @rooms).get(id) is some(was)
@@ -249,16 +261,26 @@ fn Lobby.announce(edit self, edit tx: Tx, id: GameId, before: Stage, news: Str) 
   // A game is only closed once it's over.
   claim if (old @rooms).get(id) is some(was) { @rooms.has(id) == (was.game.stage is not :over) }
 
-  @tell_room(edit tx, id, news)
   game = @rooms.at(id).game
-  if replay.frames(game) is some(frames) { return @finish(edit tx, id, frames) }
+  if replay.frames(game) is some(frames) {
+    @tell_room(edit tx, id, news)
+    return @finish(edit tx, id, frames)
+  }
 
-  update = report.update(game, before, @move_time)
+  lines = "{news}\n{report.update(game, before, @move_time)}"
+  is_gathering = game.stage is :gathering
   if game.stage != before {
     @rooms.at_to_edit(id).deadline = Clock.monotonic() + @move_time
   }
 
-  @tell_room(edit tx, id, update)
+  // Until a game begins, there's no end to how often others can join and leave.
+  for member in @rooms.at(id).members.values() {
+    if is_gathering and member != joiner {
+      @tell_skippable(edit tx, member, lines)
+    } else {
+      @tell(edit tx, member, lines)
+    }
+  }
 }
 
 // Shows the collapse to a game's players, who are then free to join another.
