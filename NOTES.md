@@ -12,6 +12,7 @@
 6. Nobody builds out of turn or apart from the field, and nobody takes away a domino that I stood.
 7. A player who drops out or goes silent can't hold up my game for good.
 8. The map tells me whose domino has each end that it draws.
+9. Nobody else's joining or leaving costs me my seat or my connection.
 
 ## Other rules that a player would notice
 The game's own rules are in src/rules.txt, which README.md links to.
@@ -34,4 +35,7 @@ The game's own rules are in src/rules.txt, which README.md links to.
 - A command that's typed during a collapse runs after it. A shutdown plays the rest of a collapse at once, and loses the games that aren't over. It stops the clocks, and a player whom it cuts off doesn't count as leaving.
 - Commands ignore case. A refused one gets a line that begins with `error:`, and the connection stays open. A line can have up to 256 bytes.
 - `games` lists the newest 50 games that need players. Anyone who can connect may join one.
-- A client is disconnected after 30 minutes outside a game without sending a line, or when it's 64 KB behind in reading. Time in a seat, or watching a collapse, doesn't count.
+- A client is disconnected after 30 minutes outside a game without sending a line. Time in a seat, or watching a collapse, doesn't count.
+- Until a game begins, a player with 64 KB of unsent news of others joining and leaving skips all but the newest, so the last count that they're told is the true one. Replies to their own commands, and everything from the join that begins the game, are never left out, and stay in order.
+- A client is disconnected when it's 64 KB behind in anything else, or when its socket stays full for a minute. A full socket is excused once it has been sent news of others joining or leaving. Its commands then run once a minute, and their replies count toward the 64 KB.
+- Clients aren't limited by address, since friends often share one.

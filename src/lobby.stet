@@ -131,6 +131,9 @@ pub fn Lobby.dismiss(edit self, client: ClientId, farewell: Str) {
   @clients.at_to_edit(client).outbox.end_with(farewell)
 }
 
+// Returns whether the client has quit or fallen too far behind, since its output was last taken.
+pub fn Lobby.is_dismissed(self, client: ClientId) -> Bool { @clients.at(client).outbox.is_last }
+
 fn Lobby.tell_room(edit self, edit tx: Tx, id: GameId, lines: Str, pause_ticks: Int = 0) {
   for member in @rooms.at(id).members.values() { @tell(edit tx, member, lines, pause_ticks) }
 }

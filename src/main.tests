@@ -673,9 +673,9 @@ fn read_late(seed: Int, sequel: Sequel, has_strangers: Bool) -> List<Text> {
   var rng = random.new(seed), heard = ""
   with_server(() => {
     host = connect_and_send("new 3 1 3\n")
-    for _ in 0..4 {
+    for round in 0..4 {
       hundreds = rng.below(9)  // Five fill the socket.
-      if has_strangers { come_and_go(hundreds) }
+      if has_strangers { come_and_go(hundreds, "stranger-{round}") }
       host.add(["", "rules\n", "dance\nhelp\n", "new 2\nru"][rng.below(4)])
       wait([0s, 59s, 61s, 40m][rng.below(4)])
       host.add("\n")
@@ -729,6 +729,57 @@ test "a client that piles up replies is disconnected, whatever strangers have do
     wait(65s)
     expect read_all(client) is none
     expect send("ann", "games\n").contains("game 1: 1 of 4 players")
+  })
+}
+
+test "a host whose socket is full of news still loses their seat if they go" with scenarios {
+  with_server(() => {
+    host = connect_and_send("new 3\n")
+    come_and_go(12)
+    match each("close", "quit", "leave") {
+      "close" => Net.close(host)
+      command => host.add("{command}\n")
+    }
+
+    wait(61s)
+    expect send("bo", "games\n").contains("No game needs players.")
+  })
+}
+
+test "outside a game, a socket that's full of news still gets 30 minutes of silence"
+    with scenarios {
+  with_server(() => {
+    host = connect_and_send("new 3\n")
+    come_and_go(12)
+    host.add("leave\n")
+    minutes = each(29, 32)
+    wait(1m * minutes)
+    expect (read_all(host) is none) == (minutes > 30)
+  })
+}
+
+test "a host whose socket is full of news can't hold up a shutdown" with scenarios {
+  with_server(() => {
+    _ = send("ann", "new 3\n")
+    come_and_go(12)
+    wait(each(0s, 90s))
+    since = checkpoint()
+    send_sigterm()
+    elapsed_ms = checkpoint().at - since.at
+    expect since.exit_codes() == [0] and elapsed_ms <= 4000
+  })
+}
+
+test "strangers who come and go at the same time leave each waiting player with the true count"
+    with scenarios {
+  with_server(() => {
+    _ = send("ann", "new 4\n")
+    _ = tasks.map_index(2, i => come_and_go(10, "stranger-{i}"))
+    _ = send("bo", "join 1\n")
+    come_and_go(10)
+    for name in ["ann", "bo"] {
+      expect catch_up(name).ends_with("\nWaiting for 2 more players.\n")
+    }
   })
 }
 

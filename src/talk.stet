@@ -7,16 +7,17 @@ import ./command
 import ./field
 import ./game { Setup }
 import ./lobby { ClientId, Shared, output_added }
-import ./outbox { Message }
 
 const max_line_size = 256
 const random_seed_count = 1_000_000  // few enough digits to pass on to a friend
 const lobby_idle_timeout = 30m
+const write_timeout = 60s
 const rules: Str = embed "rules.txt"
 const greeting = "Welcome to Dominoes Across the Dunes. Try: rules, help, games or new 2"
 
 pub const options: listener.Options = listener.Options {
   idle_timeout: forever,  // It would count the time in a seat too, so next_line has its own.
+  write_timeout,
   shutdown_timeout: 4s,
   files_per_connection: 0,
   memory_per_connection: 128 << 10,
@@ -24,7 +25,11 @@ pub const options: listener.Options = listener.Options {
 }
 
 // However the connection ends, even in a panic, its Session is dropped, and that runs the cleanup.
-unique type Session { client: ClientId } cleanup disconnect(client)
+unique type Session {
+  client: ClientId,
+  is_too_long: Bool = false,          // whether the start of the line that's arriving was dropped
+  has_heard_of_others: Bool = false,  // whether it has been sent news of joining or leaving
+} cleanup disconnect(client)
 
 fn disconnect(client: ClientId) {
   // A player whom a shutdown cuts off keeps their seat, or the game would be decided without them.
@@ -36,52 +41,94 @@ fn tell(client: ClientId, lines: Str) {
   shared_state.change(Shared, (state, tx) => state.tell(edit tx, client, lines))
 }
 
+fn is_seated(client: ClientId) -> Bool {
+  shared_state.read(Shared, state => state.is_seated(client))
+}
+
+fn is_dismissed(client: ClientId) -> Bool {
+  shared_state.read(Shared, state => state.is_dismissed(client))
+}
+
 pub fn handle_connection(edit connection: listener.Connection, tick: Duration) {
-  session = Session { client: shared_state.change(Shared, (state, _) => state.connect()) }
+  var session = Session { client: shared_state.change(Shared, (state, _) => state.connect()) }
   tell(session.client, greeting)
-  var is_too_long = false  // whether the start of the line that's arriving has been dropped
   loop {
     outbox = shared_state.change(Shared, (state, _) => state.take_output(session.client))
-    for message in outbox.messages { deliver(edit connection, message, tick) }
-    if outbox.is_last { return }
-
-    // A long line is dropped as it arrives. `skip_line` would hold up news until it ended.
-    input = next_line(edit connection, session.client) catch :too_long {
-      connection.skip(connection.buffered().find_or_end('\n'))
-      is_too_long = true
-      continue
-    }
-
-    line = input else continue
-    if replace(edit is_too_long, false) {
-      tell(session.client, "error: that line is too long")
-      continue
-    }
-
-    // People mistype, so a bad line doesn't close the connection.
-    obey(session.client, line) catch e {
-      message: Text = match e {
-        command.Unreadable(reason) => reason.message
-        lobby.Mistake(reason) => reason.message
-        game.Refusal(reason) => reason.message
-        field.Misfit(reason) => reason.message
+    for message in outbox.messages {
+      pause(edit connection, tick, message.pause_ticks)
+      if message.is_skippable { session.has_heard_of_others = true }
+      if session.has_heard_of_others and not outbox.is_last {
+        send_patiently(edit connection, edit session, message.text)
+      } else {
+        connection.send(message.text)
       }
-
-      tell(session.client, "error: {message}")
     }
+
+    if outbox.is_last { return }
+    run_next_line(edit connection, edit session)
   }
 }
 
 // No line is read during a pause, so a command that's typed during a collapse runs after it.
-fn deliver(edit connection: listener.Connection, message: Message, tick: Duration) {
-  if message.pause_ticks > 0 {
-    connection.flush()
+fn pause(edit connection: listener.Connection, tick: Duration, tick_count: Int) {
+  if tick_count == 0 { return }
+  connection.flush()
 
-    // A shutdown ends this pause, and all later ones.
-    _ = tasks.limit_waits(tick * message.pause_ticks, () => Signal.wait_for_term())
+  // A shutdown ends this pause, and all later ones.
+  _ = tasks.limit_waits(tick * tick_count, () => Signal.wait_for_term())
+}
+
+// `connection.send` gives up on a socket that stays full, but news of others may be what filled
+// this one. So this runs the client's commands meanwhile, and lets the outbox judge what piles up.
+fn send_patiently(edit connection: listener.Connection, edit session: Session, text: Str) {
+  connection.send("")  // From here to the next read, a shutdown waits for this connection.
+  connection.flush()
+
+  var rest = text.bytes, silence = 0s
+  loop {
+    (outcome, sent) = net.write_counted(connection.socket, rest, write_timeout)
+    if outcome is :sent { return }
+    if outcome is not :timed_out { fail listener.EndReason.aborted }
+    rest = rest[sent..]
+
+    silence = if is_seated(session.client) { 0s } else { silence + write_timeout }
+    _ = connection.wait_for(output_added, 0s, () => false)  // This takes in what has arrived.
+    while connection.buffered().has('\n') and not is_dismissed(session.client) {
+      run_next_line(edit connection, edit session)
+      silence = 0s
+    }
+
+    if is_dismissed(session.client) or silence >= lobby_idle_timeout {
+      fail listener.EndReason.aborted
+    }
+  }
+}
+
+// Returns early if the client has to be sent something first.
+fn run_next_line(edit connection: listener.Connection, edit session: Session) {
+  // A long line is dropped as it arrives. `skip_line` would hold up news until it ended.
+  input = next_line(edit connection, session.client) catch :too_long {
+    connection.skip(connection.buffered().find_or_end('\n'))
+    session.is_too_long = true
+    return
   }
 
-  connection.send(message.text)
+  line = input else return
+  if replace(edit session.is_too_long, false) {
+    return tell(session.client, "error: that line is too long")
+  }
+
+  // People mistype, so a bad line doesn't close the connection.
+  obey(session.client, line) catch e {
+    message: Text = match e {
+      command.Unreadable(reason) => reason.message
+      lobby.Mistake(reason) => reason.message
+      game.Refusal(reason) => reason.message
+      field.Misfit(reason) => reason.message
+    }
+
+    tell(session.client, "error: {message}")
+  }
 }
 
 fn obey(client: ClientId, line: Str) {
@@ -107,8 +154,7 @@ fn obey(client: ClientId, line: Str) {
 // Returns none if the client has to be sent something first.
 fn next_line(edit connection: listener.Connection, client: ClientId) -> Text? {
   // A player may wait a long time for the others. TCP keepalive drops one whose link has died.
-  is_seated = shared_state.read(Shared, state => state.is_seated(client))
-  patience = if is_seated { forever } else { lobby_idle_timeout }
+  patience = if is_seated(client) { forever } else { lobby_idle_timeout }
 
   connection.mark_idle()  // A shutdown doesn't wait for a connection that is between commands.
   line = tasks.limit_waits(
