@@ -587,6 +587,21 @@ test "only the newest 50 open games are listed" with scenarios {
   })
 }
 
+test "games says how many older games it doesn't show, and they can be joined" with scenarios {
+  with_server(() => {
+    for i in 1..=53 { _ = send("host-{i}", "new 2 6 {i}\n") }
+    _ = receive("ann")
+    newest = List.filled_by(50, i => "game {i + 4}: 1 of 2 players, 6 turns each, seed {i + 4}\n")
+    expect send("ann", "games\n") == "{newest.join("")}Older games not shown: 3.\n"
+
+    for i in 1..=3 {
+      expect send("guest-{i}", "join {i}\n").ends_with("red may stand 3 pieces.\n")
+    }
+
+    expect send("ann", "games\n") == newest.join("")
+  })
+}
+
 // A stranger joins game 1 and leaves it, this many hundred times, and reads their own replies.
 fn come_and_go(hundreds: Int, stranger: Str = "stranger") {
   for _ in 0..hundreds {
