@@ -578,12 +578,32 @@ test "an unfinished line of any size holds up no news, and gets one reply when i
   })
 }
 
-test "only the newest 50 open games are listed" with scenarios {
+test "the newest 50 open games are listed, and the rest are counted" with scenarios {
   with_server(() => {
-    for i in 1..=52 { _ = send("host-{i}", "new 2 1 {i}\n") }
-    _ = send("ann", "join 52\n")
-    listed = send("ann", "games\n").lines().map(line => copy line.cut(':').0)
-    expect listed == List.filled_by(50, i => "game {i + 2}")
+    var rng = random.new(each(0..3))
+    var waiting = List<Int>()
+    _ = receive("ann")
+    for id in 1..=110 {
+      _ = send("host-{id}", "new 2\n")
+      waiting.push(id)
+
+      // A game that has begun, or has been given up, is neither listed nor counted.
+      if id > 1 and rng.chance(0.35) {
+        gone = waiting.remove(rng.below(waiting.size))
+        _ = if rng.chance(0.5) {
+          send("guest-{id}", "join {gone}\n")
+        } else {
+          send("host-{gone}", "leave\n")
+        }
+      }
+
+      var expected = waiting.last_items(50).map(each => "game {each}")
+      if waiting.size > 50 { expected.push("Older games not shown: {waiting.size - 50}.") }
+      reply = send("ann", "games\n")
+      expect reply.lines().map(line => copy line.cut_text(": 1 of 2").0) == expected
+    }
+
+    expect waiting.size > 60
   })
 }
 
