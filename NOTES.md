@@ -1,7 +1,7 @@
 # Notes
 
 ## Open questions about the spec
-- **Should strangers be limited?** Nothing limits joining, or how long a game waits for players. So one client that joins and leaves very fast can send a waiting host more news than they can read, which disconnects them, and 50 idle games hide all older ones from `games`. The alternative is a limit on each address, or games that need an invitation.
+None.
 
 ## Rules that must always hold
 1. A domino falls at most once, and only when it's pushed or a neighbor strikes it.
@@ -34,7 +34,7 @@ The game's own rules are in src/rules.txt, which README.md links to.
 - Players with equal water share the win. If no oasis is reached, nobody wins.
 - A command that's typed during a collapse runs after it. A shutdown plays the rest of a collapse at once, and loses the games that aren't over. It stops the clocks, and a player whom it cuts off doesn't count as leaving.
 - Commands ignore case. A refused one gets a line that begins with `error:`, and the connection stays open. A line can have up to 256 bytes.
-- `games` lists the newest 50 games that need players. Anyone who can connect may join one.
+- `games` lists the newest 50 games that need players. If there are more, it ends with a line such as `Older games not shown: 3.` Anyone who can connect may join a game by its number, listed or not.
 - A client is disconnected after 30 minutes outside a game without sending a line. Time in a seat, or watching a collapse, doesn't count.
 - Until a game begins, a player with 64 KB of unsent news of others joining and leaving skips all but the newest, so the last count that they're told is the true one. Replies to their own commands, and everything from the join that begins the game, are never left out, and stay in order.
 - A client is disconnected when it's 64 KB behind in anything else, or when its socket stays full for a minute. A full socket is excused once it has been sent news of others joining or leaving. Its commands then run once a minute, and their replies count toward the 64 KB.

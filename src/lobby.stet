@@ -144,11 +144,14 @@ fn Lobby.seat_of(self, client: ClientId) -> Seat fails Mistake {
   @clients.at(client).seat else fail Mistake.not_seated
 }
 
-// Lists the newest games that need players.
+// Lists the newest games that need players, and counts the rest.
 pub fn Lobby.open_games(self) -> Text {
   ids = @rooms.keys_where((_, room) => room.game.stage is :gathering).sorted()
   if ids.is_empty() { return "No game needs players. Start one with: new 2" }
-  ids.last_items(max_games_listed).map(id => report.summary(id, @rooms.at(id).game)).join("\n")
+  var lines = ids.last_items(max_games_listed).map(id => report.summary(id, @rooms.at(id).game))
+  hidden_count = ids.size - lines.size
+  if hidden_count > 0 { lines.push("Older games not shown: {hidden_count}.") }
+  lines.join("\n")
 }
 
 pub fn Lobby.view(self, client: ClientId) -> Text fails Mistake {
