@@ -87,6 +87,21 @@ spec fn keeps_other_rooms(before: Lobby, after: Lobby, id: GameId) -> Bool {
   }
 }
 
+// Everyone else keeps their seat, and none of them is marked to be disconnected.
+spec fn spares_others(before: Lobby, after: Lobby, actor: ClientId?) -> Bool {
+  every other: ClientId {
+    if other != actor and before.clients.get(other) is some(was) {
+      after.clients.get(other) is some(now)
+        and now.seat == was.seat
+        and now.outbox.is_last == was.outbox.is_last
+    }
+  }
+}
+
+spec fn is_gathering(lobby: Lobby, id: GameId) -> Bool {
+  lobby.rooms.get(id)?.game.stage == :gathering
+}
+
 fn Lobby.visit_tables(edit self, edit visitor: Visitor) {
   @clients.visit(edit visitor)
   @rooms.visit(edit visitor)
@@ -166,6 +181,8 @@ pub fn Lobby.open(edit self, edit tx: Tx, client: ClientId, setup: Setup) {
 }
 
 pub fn Lobby.join(edit self, edit tx: Tx, client: ClientId, id: GameId) {
+  claim if succeeds and is_gathering(self, id) { spares_others(old self, self, client) }
+
   if @is_seated(client) { fail Mistake.already_seated }
   edit room = @rooms.get_to_edit(id) else fail Mistake.no_such_game
   color = room.game.sit()
@@ -183,6 +200,10 @@ pub fn Lobby.leave(edit self, edit tx: Tx, client: ClientId) fails Mistake {
 }
 
 fn Lobby.vacate(edit self, edit tx: Tx, seat: Seat) {
+  claim if is_gathering(old self, seat.game) {
+    spares_others(old self, self, (old @rooms).get(seat.game)?.members.get(seat.color))
+  }
+
   edit room = @rooms.at_to_edit(seat.game)
   client = room.members.swap_remove(seat.color) else panic("a seat belongs to a member")
   @clients.at_to_edit(client).seat = none
@@ -264,6 +285,8 @@ fn Lobby.announce(
       }
   }
 
+  claim if is_gathering(old self, id) { spares_others(old self, self, joiner) }
+
   // A game is only closed once it's over.
   claim if (old @rooms).get(id) is some(was) { @rooms.has(id) == (was.game.stage is not :over) }
 
@@ -274,17 +297,17 @@ fn Lobby.announce(
   }
 
   lines = "{news}\n{report.update(game, before, @move_time)}"
-  is_gathering = game.stage is :gathering
+  has_begun = game.stage is not :gathering
   if game.stage != before {
     @rooms.at_to_edit(id).deadline = Clock.monotonic() + @move_time
   }
 
   // Until a game begins, there's no end to how often others can join and leave.
   for member in @rooms.at(id).members.values() {
-    if is_gathering and member != joiner {
-      @tell_skippable(edit tx, member, lines)
-    } else {
+    if has_begun or member == joiner {
       @tell(edit tx, member, lines)
+    } else {
+      @tell_skippable(edit tx, member, lines)
     }
   }
 }
