@@ -25,7 +25,7 @@ Type `rules` for [the rules](src/rules.txt), and `help` for the commands. Here's
 | | `domino J4 SE` | A second way in, with a gentler slope. |
 | `push H6 E` | `push I6 E` | Neither sees the other's push. |
 
-Digits are the height of the sand, and `(2)` is an oasis. Before the pushes, the middle of the map looks like this:
+Digits are the height of the sand, and `(2)` is an oasis. A crossing has two letters, as in `-R1B-`: the first runs east and west, and the second north and south. Before the pushes, the middle of the map looks like this:
 
 ```text
      H    I    J    K    L
@@ -89,7 +89,8 @@ These would also hold of a lobby that refused every move, or never looked at its
 - The exact times of falls, which the proofs take from the code. A separate model checks them, along with each player's total, on 200 random fields.
 - The path from a client's line to the text that's sent: reading commands, seating clients, acting on a deadline or a dropped connection, and reporting the collapse and the winners. A referee that's written from the rules predicts all that the players are told in 30 random games for two to four, apart from the opening and the wording of refusals. It borrows the real code that makes and draws the map, and that fits pieces.
 - That the whole server sends the others the same text whatever a player has pushed, for 18 pushes in a game for four.
-- The rest of making maps, and drawing them. Every cell of 20 random maps is looked up by its name, and checked against the legends.
+- The rest of making maps, and drawing them. Every cell of 20 random maps is looked up by its name, and checked against the legends, including whose domino has each end.
+- That a host keeps their connection however late they read of others joining and leaving, misses nothing else, and ends with the true count. A client that piles up replies to its own commands is still disconnected.
 - The pace of a collapse, races for a seat or with the clock, slow and silent clients, the limits on lines and lists, and shutting down.
 
 ## What's checked at run time

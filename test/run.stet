@@ -1,5 +1,6 @@
 // Plays the largest games through the built server, many at once and over real sockets. Each has
-// four players and fifty turns, and goes on until no piece fits on the map.
+// four players and fifty turns, and goes on until no piece fits on the map. Before them, a stranger
+// sends a waiting host more news than a socket holds.
 //
 // PROGRAM is the server's path, and PORT is a free port.
 import exec
@@ -26,12 +27,32 @@ fn main() {
     else panic("the server didn't start")
   if Exec.stream(server, :output)?.next() is none { panic("the server didn't start") }
 
+  pester_a_host(port)
   _ = tasks.map_index(game_count, seed => play_game(port, seed))
 
   // On Windows, :term is a kill.
   stopped = exec.stop(server, :term, 10s)
   if stopped is not :exited(0) and Process.system() is not :windows {
     panic("the server didn't stop cleanly")
+  }
+}
+
+// The host reads nothing while the stranger joins and leaves 50,000 times.
+fn pester_a_host(port: net.Port) {
+  sockets = List.filled_by(2, _ => net.connect("127.0.0.1", port))
+  var host = listener.wrap_outgoing(sockets[0].id(), 60s)
+  var stranger = listener.wrap_outgoing(sockets[1].id(), 60s)
+  send(edit host, "new 3")
+  _ = read_through(edit host, "Waiting for ")
+  for _ in 0..500 {
+    send(edit stranger, "join 1\nleave\n".repeat(100))
+    for _ in 0..100 { _ = read_through(edit stranger, "You left the game.") }
+  }
+
+  send(edit host, "leave")
+  news = read_through(edit host, "You left the game.")
+  if not news.ends_with("\nWaiting for 2 more players.\nYou left the game.\n") {
+    panic("the host wasn't told the true count")
   }
 }
 
