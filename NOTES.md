@@ -8,11 +8,14 @@ None.
 2. A wave runs faster downhill and slower uphill, and it runs on until its line ends or it meets another wave. Two that meet head on stop each other.
 3. Waves that arrive on the same tick are treated alike, whoever placed or pushed first.
 4. An oasis goes to the owner of the first domino to reach it, and an exact tie is shared.
-5. Nobody learns my push until everyone has chosen.
+5. Nobody learns my push until everyone who's awaited has chosen.
 6. Nobody builds out of turn or apart from the field, and nobody takes away a domino that I stood.
 7. A player who drops out or goes silent can't hold up my game for good.
 8. The map tells me whose domino has each end that it draws.
 9. Nobody else's joining or leaving costs me my seat or my connection.
+10. Only my key gets my seat, nobody else is ever sent it, and at most one connection moves for my color at a time.
+11. Being cut off and returning gains me no time, piece or second push, and tells me nobody's push early.
+12. However often another player goes and returns, they can't hold up my game for good, or cost me my seat or my connection.
 
 ## Other rules that a player would notice
 The game's own rules are in src/rules.txt, which README.md links to.
@@ -28,14 +31,21 @@ The game's own rules are in src/rules.txt, which README.md links to.
 - On every map, a crossing's first letter is the domino that runs east and west, and its second the one that runs north and south. Each is in lower case if its own domino fell. Which is on top doesn't show.
 - Pushes of one domino in the same direction count as one.
 - A game begins when its last seat is taken. Seats fill, and turns go, in the order red, blue, green, yellow.
-- A player who leaves or disconnects can't return to a game that has begun. Their turns are skipped, but their dominoes, and a push that they had chosen, stay and can still win. A game ends unscored when its last player leaves.
+- Each `new` or `join` gives a fresh key of 20 unpredictable lower-case letters and digits. `leave`, `quit`, and disconnecting before the game begins give up the seat and void the key. Using a key doesn't change it.
+- A player who gives up their seat can't return to a game that has begun. Their turns are skipped, but their dominoes, and a push that they had chosen, stay and can still win.
+- Once a game has begun, a player whose connection ends in any other way is away, and keeps their seat, remaining pieces and chosen push. The others hear `red is cut off.` and the status. `map` lists those who are away, lapsed or not, in seat order, before its last line.
+- `rejoin GAME KEY` answers `Welcome back.` and what `map` gives. A player who's awaited is also told the seconds left, rounded down and never negative. The others hear `red is back.` and the status. A chosen push isn't shown, and can't be changed.
+- `rejoin` also takes over a connected seat, even before the game begins. The old connection is told so, and stays open outside any game. The others hear nothing.
+- A seated client's `rejoin` gets `error: you're already in a game`. Otherwise a wrong or void key of any length, or a GAME that's unknown or isn't a number, gets `error: no seat has that key`. Without just those two words, it gets its usage, as other commands do.
+- The keys of those who still had a seat when a game was scored, lapsed or not, answer `Game 1 is over.` and the whole ending without pauses, as often as they're asked. That seats nobody. It holds from the moment of scoring, even while the others watch the collapse, and a `quit` after that voids nothing. The 100 most recently scored games are kept, until a shutdown.
 - Each turn has one clock, however many pieces are stood in it, and all the pushes share one. Nothing restarts a clock, and the server looks at them once a second.
-- A player whose time is up loses the rest of that turn, or their push, and keeps their seat.
+- A player whose time is up loses the rest of that turn, or their push, and keeps their seat. One who is away when the server finds that their time is up also lapses: until they return, their turns are skipped at once, and their push isn't awaited. Skipped turns stay lost. Returning ends the lapse, even if they're then cut off again.
+- A game ends unscored once everyone has left or lapsed, which voids its keys. But if the time to push runs out, or the last who's awaited leaves while an away player has chosen, it's scored, even with nobody connected.
 - Players with equal water share the win. If no oasis is reached, nobody wins.
-- A command that's typed during a collapse runs after it. A shutdown plays the rest of a collapse at once, and loses the games that aren't over. It stops the clocks, and a player whom it cuts off doesn't count as leaving.
-- Commands ignore case. A refused one gets a line that begins with `error:`, and the connection stays open. A line can have up to 256 bytes.
+- A command that's typed during a collapse runs after it. A shutdown plays the rest of a collapse at once, and loses the games that aren't over. It stops the clocks, and a player whom it cuts off doesn't count as leaving or as away.
+- Commands ignore case. A refused one gets a line that begins with `error:`, and the connection stays open. A line can have up to 256 bytes. A longer one is refused as too long, unless it's a `rejoin` whose key is too long, which is refused as any wrong key is.
 - `games` lists the newest 50 games that need players. If there are more, it ends with a line such as `Older games not shown: 3.` Anyone who can connect may join a game by its number, listed or not.
 - A client is disconnected after 30 minutes outside a game without sending a line. Time in a seat, or watching a collapse, doesn't count.
-- Until a game begins, a player with 64 KB of unsent news of others joining and leaving skips all but the newest, so the last count that they're told is the true one. Replies to their own commands, and everything from the join that begins the game, are never left out, and stay in order.
-- A client is disconnected when it's 64 KB behind in anything else, or when its socket stays full for a minute. A full socket is excused once it has been sent news of others joining or leaving. Its commands then run once a minute, and their replies count toward the 64 KB.
+- News of others coming and going is news of their joining or leaving before a game begins, or of their being cut off or returning after. A player with 64 KB of it unsent skips all but the newest, so the last status that they're told is the true one. Replies to their own commands, and all other news from the join that begins the game, are never left out, and stay in order.
+- A client is disconnected when it's 64 KB behind in anything else, or when its socket stays full for a minute. A full socket is excused once it has been sent news of others coming and going. Its commands then run once a minute, and their replies count toward the 64 KB. A slow reader's clock runs, and one who's disconnected from a game that has begun is away.
 - Clients aren't limited by address, since friends often share one.
