@@ -12,6 +12,7 @@ pub type Command =
   | games
   | new(player_count: PlayerCount, turns: TurnCount, seed: Seed?)
   | join(game: Int)
+  | rejoin(game: Int?, key: Text)
   | stand(Cell, Piece)
   | pass
   | push(Cell, toward: Side)
@@ -23,6 +24,7 @@ table Verb | operands: Str            | purpose: Str {
   games    | ""                       | "list the games that need players"
   new      | "PLAYERS [TURNS [SEED]]" | "start a game for 2-4 players, of 1-50 turns each"
   join     | "GAME"                   | "take a seat in a game"
+  rejoin   | "GAME KEY"               | "come back to your seat after being cut off"
   domino   | "CELL ENDS"              | "stand a domino, as in: domino I6 WE"
   fork     | "CELL ENDS"              | "stand a fork, as in: fork I6 WNS"
   crossing | "CELL"                   | "stand a crossing over a straight domino"
@@ -63,6 +65,7 @@ fn with_operands(verb: Verb, operands: [Str]) -> Command? {
     (:new, [players, ..]) if operands.size <= 3 =>
       parse_new(players, operands.get(1), operands.get(2))
     (:join, [number]) => :join(try number.to_int())
+    (:rejoin, [number, key]) => :rejoin(number.to_int(), key)
     (:domino, [cell, ends]) => :stand(try Cell.parse(cell), :domino(try Sides.parse(ends)))
     (:fork, [cell, ends]) => :stand(try Cell.parse(cell), :fork(try Sides.parse(ends)))
     (:crossing, [cell]) => :stand(try Cell.parse(cell), :crossing)
@@ -86,6 +89,8 @@ expect parse(" \t") is none
 expect parse("  NEW  3 ") == :new(3, 6, none)
 expect parse("Crossing h6") == :stand(grid.middle, :crossing)
 expect parse(each("domino H6", "domino P1 WE", "fork H6 WEE", "push H6 NE")) fails Unreadable { .. }
+expect parse("Rejoin 7 aB3") == :rejoin(7, "ab3")
+expect parse(each("rejoin", "rejoin 1", "rejoin 1 a b")) fails Unreadable { .. }
 expect parse("new 4 50 0") == :new(4, 50, 0)
 
 expect parse(

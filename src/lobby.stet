@@ -5,6 +5,7 @@ import tasks
 import server/listener
 import ./field { Color }
 import ./game { Game, Setup, Stage }
+import ./keys { Keyring }
 import ./moves { Move }
 import ./outbox { Outbox }
 import ./replay { Frame }
@@ -26,6 +27,7 @@ data Client { outbox: Outbox = Outbox(), seat: Seat? = none }
 data Room {
   game: Game,
   members: Map<Color, ClientId> = Map(),
+  keys: Keyring = Keyring(),
   deadline: MonotonicTime? = none,  // when the turn, or the time to push, runs out
 }
 
@@ -33,6 +35,7 @@ pub table Mistake | message: Str {
   already_seated  | "you're already in a game"
   not_seated      | "you aren't in a game (try: games, join or new)"
   no_such_game    | "there's no such game"
+  no_such_key     | "no seat has that key"
 }
 
 pub type Lobby {
@@ -187,11 +190,34 @@ pub fn Lobby.join(edit self, edit tx: Tx, client: ClientId, id: GameId) {
   edit room = @rooms.get_to_edit(id) else fail Mistake.no_such_game
   color = room.game.sit()
   room.members[color] = client
+  key = room.keys.issue(color)
   summary = report.summary(id, room.game)
 
   @clients.at_to_edit(client).seat = Seat { game: id, color }
   @tell(edit tx, client, "You are {color.name}.")
+  @tell(edit tx, client, "If you're cut off, come back with: rejoin {id} {key}")
   @announce(edit tx, id, :gathering, "{color.name} joins {summary}", joiner: client)
+}
+
+// `game` is none if the client didn't give a number.
+pub fn Lobby.rejoin(edit self, edit tx: Tx, client: ClientId, game: GameId?, key: Str)
+    fails Mistake {
+  if @is_seated(client) { fail Mistake.already_seated }
+  id = game else fail Mistake.no_such_key
+  color = @rooms.get(id)?.keys.owner_of(key) else fail Mistake.no_such_key
+  @reseat(edit tx, client, Seat { game: id, color })
+  @tell(edit tx, client, report.welcome_back(@rooms.at(id).game, color, @rooms.at(id).time_left()))
+}
+
+fn Lobby.reseat(edit self, edit tx: Tx, client: ClientId, seat: Seat) {
+  edit room = @rooms.at_to_edit(seat.game)
+  previous = room.members[seat.color]
+  room.members[seat.color] = client
+  @clients.at_to_edit(client).seat = seat
+
+  // A dead connection may still look open.
+  @clients.at_to_edit(previous).seat = none
+  @tell(edit tx, previous, "Your seat was taken over by another connection.")
 }
 
 pub fn Lobby.leave(edit self, edit tx: Tx, client: ClientId) fails Mistake {
@@ -211,6 +237,7 @@ fn Lobby.vacate(edit self, edit tx: Tx, seat: Seat) {
 
   before = room.game.stage
   room.game.leave(seat.color)
+  room.keys.void(seat.color)
   @announce(edit tx, seat.game, before, "{seat.color.name} leaves.")
 }
 
@@ -248,6 +275,9 @@ pub fn enforce_deadlines() {
 }
 
 fn Room.is_late(self, now: MonotonicTime) -> Bool { @deadline is some(end) and end <= now }
+
+// The clocks are only looked at once a second, so the deadline may have passed.
+fn Room.time_left(self) -> Duration? { max((try @deadline) - Clock.monotonic(), 0s) }
 
 // A player may have moved, or the game may have ended, since it was found to be late.
 fn Lobby.move_on_if_late(edit self, edit tx: Tx, id: GameId, now: MonotonicTime) {

@@ -22,6 +22,11 @@ fn send(connection: Str, text: Str) -> Text {
 
 fn receive(connection: Str) -> Text { send(connection, "") }
 
+// Finds the key in a reply to `new` or `join`.
+fn key_in(reply: Str) -> Text {
+  copy reply.cut_text("come back with: rejoin ").1?.words().get(1) else panic("no key")
+}
+
 test "a client is greeted, may mistype, and can quit" with scenarios {
   with_server(() => {
     expect receive("ann").starts_with("Welcome to Dominoes Across the Dunes.")
@@ -48,8 +53,10 @@ test "a shutdown doesn't wait for an idle client" with scenarios {
 
 test "a game is listed until it's full, and then it begins" with scenarios {
   with_server(() => {
-    expect send("ann", "new 2 1 3\n").ends_with("""
+    opened = send("ann", "new 2 1 3\n")
+    expect opened.ends_with("""
       You are red.
+      If you're cut off, come back with: rejoin 1 {key_in(opened)}
       red joins game 1: 1 of 2 players, 1 turn each, seed 3
       Waiting for 1 more player.
 
@@ -61,7 +68,11 @@ test "a game is listed until it's full, and then it begins" with scenarios {
 
     joined = send("bo", "join 1\n")
     expect joined.ends_with("Turn 1 of 1: red may stand 3 pieces.\n")
-    expect joined == "You are blue.\n{receive("ann")}"
+    expect joined == """
+      You are blue.
+      If you're cut off, come back with: rejoin 1 {key_in(joined)}
+      {receive("ann")}
+      """
     expect send("bo", "map\n").ends_with("You are blue. Turn 1 of 1: red may stand 3 pieces.\n")
 
     expect send("cy", "games\n").contains("No game needs players.")
@@ -112,11 +123,14 @@ test "a silent client is dropped from the lobby, but not from a seat" with scena
   })
 }
 
-// Ann is red and Bo is blue, with one turn each. This map has oases at D4, K4, L8 and elsewhere.
-fn begin_game() {
-  _ = send("ann", "new 2 1 3\n")
-  _ = send("bo", "join 1\n")
+data SeatKeys { red: Text, blue: Text }
+
+// Ann is red and Bo is blue. This map has oases at D4, K4, L8 and elsewhere.
+fn begin_game(turns: Int = 1) -> ignorable SeatKeys {
+  red = key_in(send("ann", "new 2 {turns} 3\n"))
+  blue = key_in(send("bo", "join 1\n"))
   _ = receive("ann")
+  SeatKeys { red, blue }
 }
 
 test "players build in turn, and see each other's pieces" with scenarios {
@@ -653,7 +667,9 @@ test "a host who is behind in reading gets the whole opening, and can play" with
     _ = send("ann", "new 3\n")
     come_and_go(20)
     _ = send("bo", "join 1\n")
-    opening = send("cy", "join 1\n").cut_text("You are green.\n").1 else panic("no seat")
+    joined = send("cy", "join 1\n")
+    seating = "You are green.\nIf you're cut off, come back with: rejoin 1 {key_in(joined)}\n"
+    opening = joined.cut_text(seating).1 else panic("no seat")
     expect opening.contains("\n{picture.legend}\nYou have 300s for each turn, and to push.\n")
     expect opening.ends_with("\nTurn 1 of 6: red may stand 3 pieces.\n")
 
@@ -728,7 +744,7 @@ fn read_late(seed: Int, sequel: Sequel, has_strangers: Bool) -> List<Text> {
     heard = read_all(host) else panic("the host was disconnected")
   })
 
-  heard.lines().map(line => copy line)
+  heard.replace(key_in(heard), "KEY").lines().map(line => copy line)
 }
 
 fn is_count(line: Str) -> Bool { line.starts_with("Waiting for ") }
@@ -968,4 +984,97 @@ test "in random games, each player is sent just what a referee expects" with sce
   for words in [" jams", " WINS ", " wins.", " share the win.", "nobody reached"] {
     expect games.any(game => game.ending().contains(words))
   }
+}
+
+const no_such_key = "error: no seat has that key\n"
+const not_seated = "error: you aren't in a game (try: games, join or new)\n"
+const taken_over = "Your seat was taken over by another connection.\n"
+
+// Returns the reply, without the greeting that a new connection gets.
+fn rejoin(connection: Str, key: Str, game: Str = "1") -> Text {
+  reply = send(connection, "rejoin {game} {key}\n")
+  copy reply.cut_text("games or new 2\n").1 else reply
+}
+
+test "a key takes over a seat that's still connected, and the others hear nothing" with scenarios {
+  with_server(() => {
+    keys = begin_game()
+    view = send("ann", "map\n")
+    expect rejoin("ann-2", keys.red.upper_ascii()) == "Welcome back.\n{view}You have 299s left.\n"
+    expect receive("ann") == taken_over
+    expect send("ann", "pass\nleave\n") == not_seated.repeat(2)
+    if each(true, false) { close("ann") } else { _ = send("ann", "quit\n") }
+
+    expect receive("bo") == ""
+    expect send("ann-2", "domino I6 WE\n").starts_with("red stands a domino at I6 EW.\n")
+    expect rejoin("ann-3", keys.red).contains("\nYou are red. Turn 1 of 1: red may stand 2")
+    expect rejoin("bo-2", keys.blue)
+      .ends_with("You are blue. Turn 1 of 1: red may stand 2 pieces.\n")
+  })
+}
+
+test "a seat can be taken over before the game begins" with scenarios {
+  with_server(() => {
+    key = key_in(send("ann", "new 2 1 3\n"))
+    expect rejoin("ann-2", key).ends_with("\nYou are red. Waiting for 1 more player.\n")
+    expect receive("ann") == taken_over
+    close("ann")
+
+    _ = send("bo", "join 1\n")
+    expect receive("ann-2").ends_with("Turn 1 of 1: red may stand 3 pieces.\n")
+  })
+}
+
+test "of three connections that race with one key, just one is left with the seat" with scenarios {
+  with_server(() => {
+    keys = begin_game()
+    replies = simulate(only: [], () => tasks.map_index(3, i => rejoin("racer-{i}", keys.red)))
+    heard = List.filled_by(3, i => replies[i] + send("racer-{i}", "map\n"))
+    expect heard.all(text => text.starts_with("Welcome back.\n"))
+    expect heard.count(text => text.ends_with(taken_over + not_seated)) == 2
+    expect receive("ann") == taken_over and receive("bo") == ""
+  })
+}
+
+test "a wrong key or game is refused, and nobody else hears of it" with scenarios {
+  with_server(() => {
+    keys = begin_game()
+    near_miss = "{keys.red[..19]}{if keys.red.ends_with("a") { "b" } else { "a" }}"
+    expect rejoin("cy", "x") == no_such_key and rejoin("cy", near_miss) == no_such_key
+    for game in ["2", "0", "-1", "99999999999999999999", "one"] {
+      expect rejoin("cy", keys.red, game) == no_such_key
+    }
+
+    other_key = key_in(send("di", "new 2\n"))
+    expect rejoin("cy", keys.red, "2") == no_such_key and rejoin("cy", other_key) == no_such_key
+    expect send("cy", "map\n") == not_seated
+
+    expect send("bo", "rejoin 1 x\nrejoin 1 {keys.red}\nrejoin 1 {keys.blue}\nrejoin x x\n")
+      == "error: you're already in a game\n".repeat(4)
+    expect receive("ann") == "" and receive("di") == ""
+  })
+}
+
+test "leaving or quitting voids a key" with scenarios {
+  with_server(() => {
+    keys = begin_game()
+    (line, reply) = each(("leave\n", "You left the game.\n"), ("quit\n", "Goodbye.\n"))
+    expect send("ann", line) == reply
+    expect rejoin("cy", keys.red) == no_such_key
+    expect receive("bo").starts_with("red leaves.\n")
+  })
+}
+
+test "dropping before the game begins voids a key, and the seat gets a fresh one" with scenarios {
+  with_server(() => {
+    _ = send("ann", "new 3\n")
+    first = key_in(send("bo", "join 1\n"))
+    close("bo")
+    expect receive("ann").ends_with("\nblue leaves.\nWaiting for 2 more players.\n")
+    expect rejoin("bo", first) == no_such_key
+
+    joined = send("cy", "join 1\n")
+    expect joined.contains("You are blue.\n") and key_in(joined) != first
+    expect rejoin("bo", first) == no_such_key
+  })
 }

@@ -15,6 +15,16 @@ pub fn view(game: Game, color: Color) -> Text {
   "{board(game)}\n{picture.legend}\nYou are {color.name}. {status(game)}"
 }
 
+// The reply to `rejoin`. There's no clock until the game begins.
+pub fn welcome_back(game: Game, color: Color, time_left: Duration?) -> Text {
+  var lines = "Welcome back.\n{view(game, color)}"
+  if time_left is some(time) and game.awaited().has(color) {
+    lines.add("\nYou have {time.seconds()}s left.")
+  }
+
+  lines
+}
+
 // What follows the news of a change. Each new stage begins with the map.
 pub fn update(game: Game, before: Stage, move_time: Duration) -> Text {
   if game.stage == before { return status(game) }

@@ -70,11 +70,13 @@ pub proof fn reports_tell_nothing(
   viewer: Color,
   before: Stage,
   move_time: Duration,
+  time_left: Duration?,
 ) {
   require look_alike(a, b), a.stage is not :over
 
   claim report.summary(id, a) == report.summary(id, b)
   claim report.awaited(a) == report.awaited(b)
   claim report.view(a, viewer) == report.view(b, viewer)
+  claim report.welcome_back(a, viewer, time_left) == report.welcome_back(b, viewer, time_left)
   claim report.update(a, before, move_time) == report.update(b, before, move_time)
 }

@@ -142,6 +142,7 @@ fn obey(client: ClientId, line: Str) {
       state.open(edit tx, client, setup)
     }
     :join(id) => state.join(edit tx, client, id)
+    :rejoin(id, key) => state.rejoin(edit tx, client, id, key)
     :stand(cell, piece) => state.make_move(edit tx, client, :stand(cell, piece))
     :pass => state.make_move(edit tx, client, :pass)
     :push(cell, toward) => state.make_move(edit tx, client, :push(cell, toward))
