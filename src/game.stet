@@ -15,6 +15,8 @@ pub data Setup { player_count: PlayerCount, turns: TurnCount, seed: Seed }
 
 pub type Stage = gathering | building(turn: Int, color: Color) | pushing | over
 
+pub type Presence = connected | away
+
 pub table Refusal | message: Str {
   no_seat         | "that game has already begun"
   not_building    | "this isn't the time to build"
@@ -30,7 +32,7 @@ pub type Game {
   pub readonly field: Field,
   pub readonly stage: Stage = :gathering,
   pub readonly pieces_left: Int = 0,  // in this turn
-  pub readonly seated: Set<Color> = Set(),
+  pub readonly seated: Map<Color, Presence> = Map(),
   pushes: Map<Color, Push> = Map(),  // Other modules only get these from `revealed_pushes`.
 }
   // Nothing that happens in a game takes a domino away. Only a piece changes the field at all.
@@ -51,14 +53,16 @@ pub type Game {
   }
   claim every pub method except [stop_waiting] {
     if @stage is :over and old @stage is not :over {
-      every color in @seated { @pushes.has(color) }
+      every color, _ in @seated { @pushes.has(color) }
     }
   }
 
   // A game never goes back, and a player keeps their seat until they leave.
   claim if @stage is :building(turn, _) { 1 <= turn <= @setup.turns }
   claim every pub method { progress(self) >= progress(old self) }
-  claim every pub method except [sit, leave] { identical(@seated, old @seated) }
+  claim every pub method except [sit, leave] {
+    every color: Color { @seated.has(color) == (old @seated).has(color) }
+  }
 
 // Numbers a game's stages in order, with four places in each turn. The last is `4 * turns + 5`.
 spec fn progress(game: Game) -> Int {
@@ -81,7 +85,7 @@ spec fn has_moved_on(game: Game, from: Int) -> Bool {
   }
 
   is_ready and from < progress(game) and every turn in 1..=game.setup.turns {
-    every color in game.seated { not (from < place(turn, color) < progress(game)) }
+    every color, _ in game.seated { not (from < place(turn, color) < progress(game)) }
   }
 }
 
@@ -100,14 +104,14 @@ pub fn Game.sit(edit self) -> Color fails Refusal {
   // The game begins when it's full, with the first seat's first turn.
   claim succeeds == (old @stage is :gathering)
   claim if fails { identical(self, old self) }
-  claim every color in old @seated { @seated.has(color) }
+  claim every color, presence in old @seated { @seated.get(color) == presence }
   claim if succeeds {
     if @seated.size == @setup.player_count { has_moved_on(self, 0) } else { @stage is :gathering }
   }
 
   if @stage is not :gathering { fail Refusal.no_seat }
   color = @colors().first_where(each => not @seated.has(each)) else panic("a full game has begun")
-  @seated.add(color)
+  @seated[color] = :connected
   if @seated.size == @setup.player_count { @begin_turn(1, 0) }
   color
 }
@@ -118,7 +122,7 @@ pub fn Game.leave(edit self, color: Color) {
   claim not @waits_for(color)
   claim match old @stage {
     :building(_, builder) if builder == color => has_moved_on(self, progress(old self))
-    :pushing => (@stage is :over) == every player in @seated { @pushes.has(player) }
+    :pushing => (@stage is :over) == every player, _ in @seated { @pushes.has(player) }
     else => @stage == old @stage and @pieces_left == old @pieces_left
   }
 
@@ -133,6 +137,36 @@ pub fn Game.leave(edit self, color: Color) {
     :pushing => @end_if_all_have_chosen()
     :gathering | :over => {}
   }
+}
+
+// The game still waits for a player who's away.
+pub fn Game.cut_off(edit self, color: Color) {
+  require @seated.has(color)
+  claim only_changes_presence(old self, self, color) and @seated.get(color) == :away
+
+  @seated[color] = :away
+}
+
+pub fn Game.come_back(edit self, color: Color) {
+  require @seated.has(color)
+  claim only_changes_presence(old self, self, color) and @seated.get(color) == :connected
+
+  @seated[color] = :connected
+}
+
+// Going and returning gains or loses nobody a turn, a piece or a push.
+spec fn only_changes_presence(before: Game, after: Game, color: Color) -> Bool {
+  after.stage == before.stage
+    and after.pieces_left == before.pieces_left
+    and identical(after.pushes, before.pushes)
+    and every other: Color {
+      other == color or after.seated.get(other) == before.seated.get(other)
+    }
+}
+
+// Returns the players who have a seat but no connection, in seat order.
+pub fn Game.away(self) -> List<Color> {
+  @colors().filter(color => @seated.get(color) is some(presence) and presence is not :connected)
 }
 
 fn Game.waits_for(self, color: Color) -> Bool {
@@ -226,7 +260,7 @@ pub fn Game.choose_push(edit self, color: Color, cell: Cell, toward: Side) fails
 
   // A push ends the game just when no other player still has to choose.
   claim if succeeds {
-    (@stage is :over) == every player in @seated { @pushes.has(player) }
+    (@stage is :over) == every player, _ in @seated { @pushes.has(player) }
   }
 
   if @stage is not :pushing { fail Refusal.not_pushing }
@@ -253,7 +287,7 @@ pub fn Game.stop_waiting(edit self) {
 }
 
 fn Game.end_if_all_have_chosen(edit self) {
-  if @seated.all(color => @pushes.has(color)) { @stage = :over }
+  if @seated.all((color, _) => @pushes.has(color)) { @stage = :over }
 }
 
 pub fn Game.revealed_pushes(self) -> Map<Color, Push>? {

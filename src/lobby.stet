@@ -23,10 +23,10 @@ pub type GameId = Int
 data Seat { game: GameId, color: Color }
 data Client { outbox: Outbox = Outbox(), seat: Seat? = none }
 
-// A room is removed when its last member leaves, so there are never more rooms than clients.
+// A room whose game has begun can outlast its clients, but only until its clocks run out.
 data Room {
   game: Game,
-  members: Map<Color, ClientId> = Map(),
+  members: Map<Color, ClientId> = Map(),  // the players who are connected
   keys: Keyring = Keyring(),
   deadline: MonotonicTime? = none,  // when the turn, or the time to push, runs out
 }
@@ -79,7 +79,7 @@ spec fn is_fair_change(before: Lobby, after: Lobby) -> Bool {
 spec fn closes_no_game_early(before: Lobby, after: Lobby) -> Bool {
   every id in 1..=before.last_game {
     if before.rooms.get(id) is some(was) and not after.rooms.has(id) {
-      was.members.size <= 1 or was.game.stage is :pushing | :over
+      was.game.seated.size <= 1 or was.game.stage is :pushing | :over
     }
   }
 }
@@ -122,7 +122,14 @@ pub fn Lobby.connect(edit self) -> ClientId {
 
 // A cleanup calls this, and may do so twice.
 pub fn Lobby.disconnect(edit self, edit tx: Tx, client: ClientId) {
-  if @clients.get(client)?.seat is some(seat) { @vacate(edit tx, seat) }
+  if @clients.get(client)?.seat is some(seat) {
+    if @rooms.at(seat.game).game.stage is :gathering {
+      @vacate(edit tx, seat)
+    } else {
+      @cut_off(edit tx, seat)
+    }
+  }
+
   @clients.remove(client)
 }
 
@@ -145,8 +152,9 @@ fn Lobby.tell_skippable(edit self, edit tx: Tx, client: ClientId, lines: Str) {
 }
 
 // The client's own task calls this, and ends the connection once it has sent the farewell.
-pub fn Lobby.dismiss(edit self, client: ClientId, farewell: Str) {
-  @clients.at_to_edit(client).outbox.end_with(farewell)
+pub fn Lobby.quit(edit self, edit tx: Tx, client: ClientId) {
+  if @clients.at(client).seat is some(seat) { @vacate(edit tx, seat) }
+  @clients.at_to_edit(client).outbox.end_with("Goodbye.")
 }
 
 // Returns whether the client has quit or fallen too far behind, since its output was last taken.
@@ -211,13 +219,39 @@ pub fn Lobby.rejoin(edit self, edit tx: Tx, client: ClientId, game: GameId?, key
 
 fn Lobby.reseat(edit self, edit tx: Tx, client: ClientId, seat: Seat) {
   edit room = @rooms.at_to_edit(seat.game)
-  previous = room.members[seat.color]
+  holder = room.members.get(seat.color)
   room.members[seat.color] = client
   @clients.at_to_edit(client).seat = seat
 
   // A dead connection may still look open.
-  @clients.at_to_edit(previous).seat = none
-  @tell(edit tx, previous, "Your seat was taken over by another connection.")
+  if holder is some(previous) {
+    @clients.at_to_edit(previous).seat = none
+    @tell(edit tx, previous, "Your seat was taken over by another connection.")
+  } else {
+    room.game.come_back(seat.color)
+    @tell_others(edit tx, seat, "{seat.color.name} is back.")
+  }
+}
+
+fn Lobby.cut_off(edit self, edit tx: Tx, seat: Seat) {
+  @detach(seat)
+  @rooms.at_to_edit(seat.game).game.cut_off(seat.color)
+  @tell_others(edit tx, seat, "{seat.color.name} is cut off.")
+}
+
+// There's no end to how often a player can go and return, so the others may skip the news of it.
+fn Lobby.tell_others(edit self, edit tx: Tx, seat: Seat, news: Str) {
+  lines = "{news}\n{report.status(@rooms.at(seat.game).game)}"
+  for color, member in copy @rooms.at(seat.game).members {
+    if color != seat.color { @tell_skippable(edit tx, member, lines) }
+  }
+}
+
+// Parts a seat from its connection.
+fn Lobby.detach(edit self, seat: Seat) {
+  client = @rooms.at_to_edit(seat.game).members.swap_remove(seat.color)
+    else panic("a seat belongs to a member")
+  @clients.at_to_edit(client).seat = none
 }
 
 pub fn Lobby.leave(edit self, edit tx: Tx, client: ClientId) fails Mistake {
@@ -230,14 +264,12 @@ fn Lobby.vacate(edit self, edit tx: Tx, seat: Seat) {
     spares_others(old self, self, (old @rooms).get(seat.game)?.members.get(seat.color))
   }
 
+  @detach(seat)
   edit room = @rooms.at_to_edit(seat.game)
-  client = room.members.swap_remove(seat.color) else panic("a seat belongs to a member")
-  @clients.at_to_edit(client).seat = none
-  if room.members.is_empty() { return @rooms.remove(seat.game) }
-
   before = room.game.stage
   room.game.leave(seat.color)
   room.keys.void(seat.color)
+  if room.game.seated.is_empty() { return @rooms.remove(seat.game) }
   @announce(edit tx, seat.game, before, "{seat.color.name} leaves.")
 }
 

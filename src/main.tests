@@ -155,20 +155,27 @@ test "players build in turn, and see each other's pieces" with scenarios {
   })
 }
 
-test "a game goes on without a player who drops out in their turn" with scenarios {
+test "a game goes on without a player who quits or stays away in their turn" with scenarios {
   with_server(() => {
     begin_game()
-    close("ann")
+    if each(true, false) {
+      _ = send("ann", "quit\n")
+    } else {
+      close("ann")
+      wait(301s)
+    }
+
     expect receive("bo").ends_with("Turn 1 of 1: blue may stand 3 pieces.\n")
   })
 }
 
 // Red builds most of the way to the oasis at K4, and Blue finishes the line from two sides.
-fn build_to_an_oasis() {
-  begin_game()
+fn build_to_an_oasis() -> ignorable SeatKeys {
+  keys = begin_game()
   _ = send("ann", "domino I6 WE\ndomino J6 WN\ndomino J5 SE\n")
   _ = send("bo", "domino K5 WN\nfork J5 SEN\ndomino J4 SE\n")
   _ = receive("ann")
+  keys
 }
 
 // Sends text, and returns all that arrives until the end of the game.
@@ -460,11 +467,11 @@ test "pushes that are sent at once both count, and the collapse is played once" 
   })
 }
 
-test "the collapse doesn't wait for a player who drops out before pushing" with scenarios {
+test "the collapse doesn't wait for a player who quits before pushing" with scenarios {
   with_server(() => {
     build_to_an_oasis()
     _ = send("ann", "push J4 E\n")
-    close("bo")
+    _ = send("bo", "quit\n")
     ending = watch("ann")
     expect ending.starts_with("blue leaves.\nred pushes J4 E.\nblue makes no push.\n")
     expect ending.ends_with("Game over: blue wins.\n")
@@ -537,7 +544,7 @@ test "a player's dominoes outlast a turn that runs out, and a player who leaves"
     _ = send("ann", "domino I6 WE\ndomino J6 WN\n")
     wait(301s)
     _ = send("bo", "domino J5 SE\ndomino K5 WN\n")
-    if each(true, false) { close("bo") } else { _ = send("bo", "leave\n") }
+    _ = send("bo", each("leave\n", "quit\n"))
     _ = send("cy", "pass\npush H6 E\n")
 
     ending = watch("ann", "push H6 E\n")
@@ -877,9 +884,10 @@ test "however a player's game ends, they may then be silent for 30 minutes" with
     build_to_an_oasis()
     _ = send("ann", "push H6 E\n{"x".repeat(each(0, 2, 300))}")
     wait(each(1m, 40m))
-    match each("push", "leave", "time") {
+    match each("push", "leave", "drop", "time") {
       "push" => _ = send("bo", "push H6 E\n")
-      "leave" => close("bo")
+      "leave" => _ = send("bo", "leave\n")
+      "drop" => close("bo")
       else => {}
     }
 
@@ -921,7 +929,10 @@ fn perform(action: Action, stage_began: Int, witness: Color) -> Text {
   match action {
     :move(color, line, _) => return send(color.name, "{line}\n")
     :leave(color) => expect send(color.name, "leave\n") == "You left the game.\n"
-    :drop(color) => close(color.name)
+    :quit(color) => {
+      expect send(color.name, "quit\n") == "Goodbye.\n"
+      close(color.name)
+    }
     :dawdle => if checkpoint().at - stage_began < 150_000 { wait(60s) }
     :time_up => {
       wait(Duration.from_ms(stage_began + 297_000 - checkpoint().at))
@@ -1076,5 +1087,86 @@ test "dropping before the game begins voids a key, and the seat gets a fresh one
     joined = send("cy", "join 1\n")
     expect joined.contains("You are blue.\n") and key_in(joined) != first
     expect rejoin("bo", first) == no_such_key
+  })
+}
+
+test "a player who is cut off keeps their turn, their pieces and their clock" with scenarios {
+  with_server(() => {
+    key = key_in(send("ann", "new 2 1 3\n"))
+    began = checkpoint().at
+    _ = send("bo", "join 1\n")
+    _ = send("ann", "domino I6 WE\n")
+    _ = receive("bo")
+    status = "Turn 1 of 1: red may stand 2 pieces.\n"
+    map = copy send("bo", "map\n").trim_suffix("You are blue. {status}")
+    expect map.ends_with("\n{picture.legend}\n")
+
+    close("ann")
+    expect receive("bo") == "red is cut off.\n{status}"
+    expect send("bo", "map\n") == "{map}Away: red.\nYou are blue. {status}"
+
+    wait(Duration.from_ms(began + 2500 - checkpoint().at))
+    expect rejoin("ann", key.upper_ascii())
+      == "Welcome back.\n{map}You are red. {status}You have 297s left.\n"
+    expect receive("bo") == "red is back.\n{status}"
+  })
+}
+
+test "a player who comes back isn't shown their push, and can't change it" with scenarios {
+  with_server(() => {
+    keys = build_to_an_oasis()
+    _ = send("ann", "push H6 E\n")
+    view = send("ann", "map\n")
+    expect view.ends_with("\nYou are red. Time to push, in secret. Waiting for blue.\n")
+
+    close("ann")
+    expect rejoin("ann", keys.red) == "Welcome back.\n{view}"
+    expect send("ann", "push H6 W\n") == "error: you've already chosen your push\n"
+    close("ann")
+    expect send("bo", "push I6 E\n").contains("\nred pushes H6 E.\nblue pushes I6 E.\n")
+  })
+}
+
+test "those who are away are listed in seat order, and nobody can join in their place"
+    with scenarios {
+  with_server(() => {
+    build_to_four_oases()
+    close("cy")
+    close("ann")
+    expect send("bo", "map\n").contains("\nAway: red, green.\nYou are blue. ")
+    expect send("ed", "join 1\n").ends_with("\nerror: that game has already begun\n")
+  })
+}
+
+test "a game waits for an away player, even if the last connected one leaves" with scenarios {
+  with_server(() => {
+    keys = begin_game()
+    close("ann")
+    _ = send("bo", "leave\n")
+    expect rejoin("ann", keys.red).contains("\nYou are red. Turn 1 of 1: red may stand 3 pieces.\n")
+  })
+}
+
+test "going and returning never restarts a clock, and the time left is never negative"
+    with scenarios {
+  with_options("--move-time 4s", () => {
+    key = key_in(send("ann", "new 2 1 3\n"))
+    began = checkpoint().at
+    _ = send("bo", "join 1\n")
+
+    var last_lines = List<Text>()
+    while checkpoint().at - began < 5500 {
+      close("ann")
+      last_lines.push(copy rejoin("ann", key).lines().last() else panic("no reply"))
+    }
+
+    last_lines.dedup()
+    expect last_lines == [
+      "You have 3s left.",
+      "You have 2s left.",
+      "You have 1s left.",
+      "You have 0s left.",
+      "You are red. Turn 1 of 1: blue may stand 3 pieces.",
+    ]
   })
 }

@@ -11,7 +11,7 @@ import ./model
 import ./moves { Move }
 import ./picture
 
-pub type Action = move(Color, line: Text, Move) | leave(Color) | drop(Color) | dawdle | time_up
+pub type Action = move(Color, line: Text, Move) | leave(Color) | quit(Color) | dawdle | time_up
 
 pub data Referee {
   colors: List<Color>,
@@ -45,7 +45,7 @@ pub fn Referee.apply(edit self, action: Action) -> Text? {
   before = @stage()
   news: Text = match action {
     :move(color, _, move) => try @make(color, move)
-    :leave(color) | :drop(color) => {
+    :leave(color) | :quit(color) => {
       @seated.retain(each => each != color)
       @turns_left.retain(((_, each)) => each != color)
       "{color.name} leaves."
@@ -156,7 +156,7 @@ pub fn Referee.pick(self, edit rng: random.Rng) -> Action {
   may_leave = @seated.size > 1 and (is_pushing or rng.chance(0.3))
   match rng.below(30) {
     0 if may_leave => :leave(anyone)
-    1 if may_leave => :drop(anyone)
+    1 if may_leave => :quit(anyone)
     2 => :time_up
     3 | 4 => :dawdle
     5 => :move(anyone, "pass", :pass)

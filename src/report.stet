@@ -12,7 +12,9 @@ pub fn summary(id: Int, game: Game) -> Text {
 
 // The reply to `map`.
 pub fn view(game: Game, color: Color) -> Text {
-  "{board(game)}\n{picture.legend}\nYou are {color.name}. {status(game)}"
+  away = game.away()
+  away_line = if away.is_empty() { "" } else { "Away: {names(away)}.\n" }
+  "{board(game)}\n{picture.legend}\n{away_line}You are {color.name}. {status(game)}"
 }
 
 // The reply to `rejoin`. There's no clock until the game begins.
@@ -49,10 +51,12 @@ pub fn placement(color: Color, cell: Cell, piece: Piece) -> Text {
 }
 
 // Names the players who have to move.
-pub fn awaited(game: Game) -> Text { game.awaited().map(color => color.name).join(", ") }
+pub fn awaited(game: Game) -> Text { names(game.awaited()) }
+
+fn names(colors: [Color]) -> Text { colors.map(color => color.name).join(", ") }
 
 // Says what the game is waiting for.
-fn status(game: Game) -> Text {
+pub fn status(game: Game) -> Text {
   match game.stage {
     :gathering => {
       free_seats = game.setup.player_count - game.seated.size

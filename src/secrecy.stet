@@ -7,7 +7,13 @@ import ./moves { Move }
 import ./report
 
 // Every way in which the lobby changes a game.
-pub type Event = join | leave(Color) | move(Color, Move) | time_up
+pub type Event =
+  | join
+  | leave(Color)
+  | cut_off(Color)
+  | come_back(Color)
+  | move(Color, Move)
+  | time_up
 
 type Reply = seated(Color) | told(Text) | refused(game.Refusal) | misfit(field.Misfit) | silence
 
@@ -17,6 +23,8 @@ fn reply_to(edit game: Game, event: Event) -> Reply {
       :join => return :seated(game.sit())
       :move(color, move) => return :told(moves.make(edit game, color, move))
       :leave(color) => game.leave(color)
+      :cut_off(color) => game.cut_off(color)
+      :come_back(color) => game.come_back(color)
       :time_up => game.stop_waiting()
     }
   } catch e {
@@ -76,6 +84,7 @@ pub proof fn reports_tell_nothing(
 
   claim report.summary(id, a) == report.summary(id, b)
   claim report.awaited(a) == report.awaited(b)
+  claim report.status(a) == report.status(b)
   claim report.view(a, viewer) == report.view(b, viewer)
   claim report.welcome_back(a, viewer, time_left) == report.welcome_back(b, viewer, time_left)
   claim report.update(a, before, move_time) == report.update(b, before, move_time)

@@ -28,7 +28,7 @@ pub const options: listener.Options = listener.Options {
 unique type Session {
   client: ClientId,
   is_too_long: Bool = false,          // whether the start of the line that's arriving was dropped
-  has_heard_of_others: Bool = false,  // whether it has been sent news of joining or leaving
+  has_heard_of_others: Bool = false,  // whether it has been sent news of coming and going
 } cleanup disconnect(client)
 
 fn disconnect(client: ClientId) {
@@ -148,7 +148,7 @@ fn obey(client: ClientId, line: Str) {
     :push(cell, toward) => state.make_move(edit tx, client, :push(cell, toward))
     :map => state.tell(edit tx, client, state.view(client))
     :leave => state.leave(edit tx, client)
-    :quit => state.dismiss(client, "Goodbye.")
+    :quit => state.quit(edit tx, client)
   })
 }
 
