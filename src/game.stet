@@ -15,7 +15,8 @@ pub data Setup { player_count: PlayerCount, turns: TurnCount, seed: Seed }
 
 pub type Stage = gathering | building(turn: Int, color: Color) | pushing | over
 
-pub type Presence = connected | away
+// A player lapses if their time runs out while they're away. The game then goes on without them.
+pub type Presence = connected | away | lapsed
 
 pub table Refusal | message: Str {
   no_seat         | "that game has already begun"
@@ -47,14 +48,12 @@ pub type Game {
   }
   claim every pub method except [choose_push] { identical(@pushes, old @pushes) }
 
-  // A game is only over once every seated player has chosen, or the time to push has run out.
+  // A game is only over once every active player has chosen, or the time to push has run out.
   claim every pub method {
     if @stage is :over and old @stage is not :over { old @stage is :pushing }
   }
   claim every pub method except [stop_waiting] {
-    if @stage is :over and old @stage is not :over {
-      every color, _ in @seated { @pushes.has(color) }
-    }
+    if @stage is :over and old @stage is not :over { have_all_chosen(self) }
   }
 
   // A game never goes back, and a player keeps their seat until they leave.
@@ -76,16 +75,26 @@ spec fn progress(game: Game) -> Int {
 
 spec fn place(turn: Int, color: Color) -> Int { 4 * turn + Int(color) }
 
-// The first seated player after this place has a whole turn. If there's none, it's time to push.
+pub spec fn is_active(game: Game, color: Color) -> Bool {
+  game.seated.get(color) is some(:connected | :away)
+}
+
+spec fn have_all_chosen(game: Game) -> Bool {
+  every color: Color { not is_active(game, color) or game.pushes.has(color) }
+}
+
+// The first active player after this place has a whole turn. If there's none, it's time to push.
 spec fn has_moved_on(game: Game, from: Int) -> Bool {
   is_ready = match game.stage {
-    :building(_, color) => game.seated.has(color) and game.pieces_left == 3
+    :building(_, color) => is_active(game, color) and game.pieces_left == 3
     :pushing => true
     :gathering | :over => false
   }
 
   is_ready and from < progress(game) and every turn in 1..=game.setup.turns {
-    every color, _ in game.seated { not (from < place(turn, color) < progress(game)) }
+    every color: Color {
+      not (is_active(game, color) and from < place(turn, color) < progress(game))
+    }
   }
 }
 
@@ -122,7 +131,7 @@ pub fn Game.leave(edit self, color: Color) {
   claim not @waits_for(color)
   claim match old @stage {
     :building(_, builder) if builder == color => has_moved_on(self, progress(old self))
-    :pushing => (@stage is :over) == every player, _ in @seated { @pushes.has(player) }
+    :pushing => (@stage is :over) == have_all_chosen(self)
     else => @stage == old @stage and @pieces_left == old @pieces_left
   }
 
@@ -169,10 +178,21 @@ pub fn Game.away(self) -> List<Color> {
   @colors().filter(color => @seated.get(color) is some(presence) and presence is not :connected)
 }
 
+// Returns whether everyone has left or lapsed.
+pub fn Game.is_abandoned(self) -> Bool {
+  claim result == every color: Color { not is_active(self, color) }
+
+  @next_player(0) is none
+}
+
+fn Game.takes_part(self, color: Color) -> Bool {
+  @seated.get(color) is some(presence) and presence is not :lapsed
+}
+
 fn Game.waits_for(self, color: Color) -> Bool {
   match @stage {
     :building(_, builder) => builder == color
-    :pushing => @seated.has(color) and not @pushes.has(color)
+    :pushing => @takes_part(color) and not @pushes.has(color)
     :gathering | :over => false
   }
 }
@@ -222,23 +242,23 @@ fn Game.turn_of(self, color: Color) -> Int fails Refusal {
   turn
 }
 
-// Gives the move to the first seated player from this seat on, or else to the first in the next
+// Gives the move to the first active player from this seat on, or else to the first in the next
 // turn. After the last turn, it's time to push.
 fn Game.begin_turn(edit self, turn: Int, first_seat: Int) {
   proved require 1 <= turn <= @setup.turns
 
   @pieces_left = pieces_per_turn
-  if @next_seated(first_seat) is some(color) {
+  if @next_player(first_seat) is some(color) {
     @stage = :building(turn, color)
-  } else if turn < @setup.turns and @next_seated(0) is some(color) {
+  } else if turn < @setup.turns and @next_player(0) is some(color) {
     @stage = :building(turn + 1, color)
   } else {
     @stage = :pushing
   }
 }
 
-fn Game.next_seated(self, first_seat: Int) -> Color? {
-  Color.all.first_where(color => Int(color) >= first_seat and @seated.has(color))
+fn Game.next_player(self, first_seat: Int) -> Color? {
+  Color.all.first_where(color => Int(color) >= first_seat and @takes_part(color))
 }
 
 // At a crossing, the side says which of its two dominoes is meant.
@@ -259,9 +279,7 @@ pub fn Game.choose_push(edit self, color: Color, cell: Cell, toward: Side) fails
   }
 
   // A push ends the game just when no other player still has to choose.
-  claim if succeeds {
-    (@stage is :over) == every player, _ in @seated { @pushes.has(player) }
-  }
+  claim if succeeds { (@stage is :over) == have_all_chosen(self) }
 
   if @stage is not :pushing { fail Refusal.not_pushing }
   if @pushes.has(color) { fail Refusal.already_chosen }
@@ -279,15 +297,24 @@ pub fn Game.stop_waiting(edit self) {
     :gathering | :over => identical(self, old self)
   }
 
+  // Only a player who's away as their own turn runs out lapses.
+  claim every color, presence in old @seated {
+    is_late = old @stage is :building(_, builder) and builder == color
+    @seated.get(color) == if is_late and presence is :away { Presence.lapsed } else { presence }
+  }
+
   match @stage {
-    :building(turn, color) => @begin_turn(turn, Int(color) + 1)
+    :building(turn, color) => {
+      if @seated.get(color) == :away { @seated[color] = :lapsed }
+      @begin_turn(turn, Int(color) + 1)
+    }
     :pushing => @stage = :over
     :gathering | :over => {}
   }
 }
 
 fn Game.end_if_all_have_chosen(edit self) {
-  if @seated.all((color, _) => @pushes.has(color)) { @stage = :over }
+  if Color.all.all(color => not @waits_for(color)) { @stage = :over }
 }
 
 pub fn Game.revealed_pushes(self) -> Map<Color, Push>? {

@@ -75,11 +75,12 @@ spec fn is_fair_change(before: Lobby, after: Lobby) -> Bool {
   }
 }
 
-// While a game has two players, it isn't closed before the time to push.
+// While a game has two players who haven't lapsed, it isn't closed before the time to push.
 spec fn closes_no_game_early(before: Lobby, after: Lobby) -> Bool {
   every id in 1..=before.last_game {
     if before.rooms.get(id) is some(was) and not after.rooms.has(id) {
-      was.game.seated.size <= 1 or was.game.stage is :pushing | :over
+      was.game.stage is :pushing | :over
+        or Color.all.count(color => game.is_active(was.game, color)) <= 1
     }
   }
 }
@@ -269,7 +270,6 @@ fn Lobby.vacate(edit self, edit tx: Tx, seat: Seat) {
   before = room.game.stage
   room.game.leave(seat.color)
   room.keys.void(seat.color)
-  if room.game.seated.is_empty() { return @rooms.remove(seat.game) }
   @announce(edit tx, seat.game, before, "{seat.color.name} leaves.")
 }
 
@@ -327,7 +327,8 @@ fn Lobby.move_on_if_late(edit self, edit tx: Tx, id: GameId, now: MonotonicTime)
   @announce(edit tx, id, before, news)
 }
 
-// Every change to a game ends here. Its players are told what happened, and what comes next.
+// Every change that can move a game on ends here. Its players are told what happened, and what
+// comes next.
 fn Lobby.announce(
   edit self,
   edit tx: Tx,
@@ -349,10 +350,13 @@ fn Lobby.announce(
 
   claim if is_gathering(old self, id) { spares_others(old self, self, joiner) }
 
-  // A game is only closed once it's over.
-  claim if (old @rooms).get(id) is some(was) { @rooms.has(id) == (was.game.stage is not :over) }
+  // A game is only closed once it's over, or everyone has left or lapsed.
+  claim if (old @rooms).get(id) is some(was) {
+    @rooms.has(id) == (was.game.stage is not :over and not was.game.is_abandoned())
+  }
 
   game = @rooms.at(id).game
+  if game.is_abandoned() { return @rooms.remove(id) }
   if replay.frames(game) is some(frames) {
     @tell_room(edit tx, id, news)
     return @finish(edit tx, id, frames)

@@ -544,7 +544,14 @@ test "a player's dominoes outlast a turn that runs out, and a player who leaves"
     _ = send("ann", "domino I6 WE\ndomino J6 WN\n")
     wait(301s)
     _ = send("bo", "domino J5 SE\ndomino K5 WN\n")
-    _ = send("bo", each("leave\n", "quit\n"))
+    match each("leave", "quit", "lapse") {
+      "lapse" => {
+        close("bo")
+        wait(301s)
+      }
+      command => _ = send("bo", "{command}\n")
+    }
+
     _ = send("cy", "pass\npush H6 E\n")
 
     ending = watch("ann", "push H6 E\n")
@@ -1168,5 +1175,80 @@ test "going and returning never restarts a clock, and the time left is never neg
       "You have 0s left.",
       "You are red. Turn 1 of 1: blue may stand 3 pieces.",
     ]
+  })
+}
+
+// Returns all that arrives until somebody's time is up.
+fn await_time_up(connection: Str) -> Text {
+  write_bytes_until(connection, "", 10m, reply => reply.contains("Time is up")).bytes().utf8_lossy()
+}
+
+test "a lapsed player's turns are skipped until they return, and stay lost" with scenarios {
+  with_options("--move-time 4s", () => {
+    key = key_in(send("ann", "new 2 3 3\n"))
+    began = checkpoint().at
+    _ = send("bo", "join 1\n")
+    close("ann")
+    expect await_time_up("bo").contains("\nTime is up for red.\n")
+    expect 4000 <= checkpoint().at - began <= 5100  // A reply is read for 100 ms.
+    expect send("bo", "pass\n").ends_with("\nTurn 2 of 3: blue may stand 3 pieces.\n")
+    expect send("bo", "map\n").contains("\nAway: red.\n")
+
+    expect rejoin("ann", key).ends_with("\nYou are red. Turn 2 of 3: blue may stand 3 pieces.\n")
+    if each(true, false) { close("ann") }
+    expect send("bo", "pass\n").ends_with("\nTurn 3 of 3: red may stand 3 pieces.\n")
+  })
+}
+
+fn push_time_with_red_lapsed() -> ignorable SeatKeys {
+  keys = begin_game()
+  close("ann")
+  _ = await_time_up("bo")
+  expect send("bo", "pass\n").ends_with("\nTime to push, in secret. Waiting for blue.\n")
+  keys
+}
+
+test "a lapsed player's push isn't awaited" with scenarios {
+  with_options("--move-time 4s", () => {
+    push_time_with_red_lapsed()
+    expect send("bo", "push H6 E\n").starts_with("blue has chosen a push.\nred makes no push.\n")
+  })
+}
+
+test "a lapsed player who returns while pushes are open is awaited again" with scenarios {
+  with_options("--move-time 4s", () => {
+    keys = push_time_with_red_lapsed()
+    status = "Time to push, in secret. Waiting for red, blue.\n"
+    expect rejoin("ann", keys.red).ends_with("{status}You have 3s left.\n")
+    expect receive("bo") == "red is back.\n{status}"
+    expect send("bo", "push H6 E\n")
+      == "blue has chosen a push.\nTime to push, in secret. Waiting for red.\n"
+  })
+}
+
+test "a game with nobody connected waits for them" with scenarios {
+  with_options("--move-time 2s", () => {
+    keys = begin_game(turns: 3)
+    for name in ["ann", "bo"] { close(name) }
+    wait(1s)
+    expect rejoin("ann", keys.red).contains("\nYou are red. Turn 1 of 3: red may stand 3 pieces.\n")
+  })
+}
+
+test "a game ends unscored once everyone has lapsed" with scenarios {
+  with_options("--move-time 2s", () => {
+    keys = begin_game(turns: 3)
+    for name in ["ann", "bo"] { close(name) }
+    wait(8s)
+    expect rejoin("ann", keys.red) == no_such_key and rejoin("bo", keys.blue) == no_such_key
+  })
+}
+
+test "a game ends unscored when the last who hasn't lapsed leaves, even at the push"
+    with scenarios {
+  with_options("--move-time 4s", () => {
+    keys = push_time_with_red_lapsed()
+    expect send("bo", "leave\n") == "You left the game.\n"
+    expect rejoin("ann", keys.red) == no_such_key
   })
 }
