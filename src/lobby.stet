@@ -3,6 +3,7 @@
 import shared_state { SharedState, Table, Tx, Visitor }
 import tasks
 import server/listener
+import ./archive { Archive }
 import ./field { Color }
 import ./game { Game, Setup, Stage }
 import ./keys { Keyring }
@@ -42,6 +43,7 @@ pub type Lobby {
   move_time: Duration,
   clients: Table<ClientId, Client> = Table(),
   rooms: Table<GameId, Room> = Table(),
+  archive: Archive = Archive(),
   last_client: ClientId = 0,
   last_game: GameId = 0,
 }
@@ -109,6 +111,7 @@ spec fn is_gathering(lobby: Lobby, id: GameId) -> Bool {
 fn Lobby.visit_tables(edit self, edit visitor: Visitor) {
   @clients.visit(edit visitor)
   @rooms.visit(edit visitor)
+  @archive.visit_tables(edit visitor)
 }
 
 pub fn new(move_time: Duration) -> SharedState<Lobby> {
@@ -213,6 +216,10 @@ pub fn Lobby.rejoin(edit self, edit tx: Tx, client: ClientId, game: GameId?, key
     fails Mistake {
   if @is_seated(client) { fail Mistake.already_seated }
   id = game else fail Mistake.no_such_key
+  if @archive.ending_for(id, key) is some(ending) {
+    return @tell(edit tx, client, "Game {id} is over.\n{ending}")
+  }
+
   color = @rooms.get(id)?.keys.owner_of(key) else fail Mistake.no_such_key
   @reseat(edit tx, client, Seat { game: id, color })
   @tell(edit tx, client, report.welcome_back(@rooms.at(id).game, color, @rooms.at(id).time_left()))
@@ -378,7 +385,8 @@ fn Lobby.announce(
   }
 }
 
-// Shows the collapse to a game's players, who are then free to join another.
+// Shows the collapse to a game's players, who are then free to join another, and keeps it for
+// later.
 fn Lobby.finish(edit self, edit tx: Tx, id: GameId, frames: [Frame]) {
   proved require @rooms.get(id)?.game.stage == :over
 
@@ -389,5 +397,6 @@ fn Lobby.finish(edit self, edit tx: Tx, id: GameId, frames: [Frame]) {
   }
 
   for member in @rooms.at(id).members.values() { @clients.at_to_edit(member).seat = none }
+  @archive.add(id, @rooms.at(id).keys, frames.map(frame => frame.lines).join("\n"))
   @rooms.remove(id)
 }

@@ -1252,3 +1252,87 @@ test "a game ends unscored when the last who hasn't lapsed leaves, even at the p
     expect rejoin("ann", keys.red) == no_such_key
   })
 }
+
+// What a key gives for game 1, if a player who stayed read this. Its first line is the last news.
+fn missed_ending(watched: Str) -> Text {
+  "Game 1 is over.\n{watched.cut('\n').1 else panic("no ending")}"
+}
+
+// Red pushes and drops, and Blue's push ends the game. Returns the reply that the keys should get.
+fn end_without_red() -> Text {
+  _ = send("ann", "push H6 E\n")
+  close("ann")
+  _ = receive("bo")
+  missed_ending(watch("bo", "push I6 E\n"))
+}
+
+test "a key gives a missed ending at once and as often as asked, and seats nobody" with scenarios {
+  with_server(() => {
+    keys = build_to_an_oasis()
+    ending = end_without_red()
+    expect ending.starts_with("Game 1 is over.\nred pushes H6 E.\n")
+    expect ending.ends_with("\nWater: red 0, blue 12.\nGame over: blue wins.\n")
+
+    for key in [keys.red, keys.blue, keys.red] { expect rejoin("ann", key) == ending }
+    expect rejoin("ann", "x") == no_such_key and rejoin("ann", keys.red, "2") == no_such_key
+    expect send("ann", "map\n") == not_seated and receive("bo") == ""
+    expect send("ann", "new 2\nrejoin 1 {keys.red}\n").ends_with("you're already in a game\n")
+  })
+}
+
+fn score_quick_games(first: Int, last: Int) {
+  for id in first..=last {
+    _ = send("cy", "new 2 1 3\n")
+    _ = send("di", "join {id}\nleave\n")
+    expect watch("cy", "pass\npush H6 E\n").contains("Game over")
+  }
+}
+
+test "the 100 most recently scored games are kept, whenever they were opened" with scenarios {
+  with_server(() => {
+    keys = build_to_an_oasis()
+    newest = each(1, 4)
+    score_quick_games(2, newest)
+    ending = end_without_red()
+
+    // A game that isn't scored doesn't count.
+    _ = send("cy", "new 2\nleave\n")
+    score_quick_games(newest + 2, newest + 100)
+    expect rejoin("ann", keys.red) == ending and rejoin("ann", keys.blue) == ending
+    score_quick_games(newest + 101, newest + 101)
+    expect rejoin("ann", keys.red) == no_such_key and rejoin("ann", keys.blue) == no_such_key
+  })
+}
+
+test "a game is scored when the time to push runs out, even with nobody connected" with scenarios {
+  with_server(() => {
+    keys = build_to_an_oasis()
+    (line, verdict) = each(("push H6 E\n", "blue wins"), ("", "nobody reached an oasis"))
+    _ = send("ann", line)
+    for name in ["ann", "bo"] { close(name) }
+    wait(301s)
+
+    ending = rejoin("ann", keys.red)
+    expect ending.starts_with("Game 1 is over.\n") and ending.ends_with("Game over: {verdict}.\n")
+    expect rejoin("bo", keys.blue) == ending
+  })
+}
+
+test "a player who ends a game by leaving doesn't get its ending" with scenarios {
+  with_server(() => {
+    keys = build_to_an_oasis()
+    _ = send("ann", "push H6 E\n")
+    close("ann")
+    _ = send("bo", "leave\n")
+    expect rejoin("bo", keys.blue) == no_such_key
+    expect rejoin("ann", keys.red).ends_with("Game over: blue wins.\n")
+  })
+}
+
+test "a lapsed player gets the ending" with scenarios {
+  with_options("--move-time 4s", () => {
+    keys = push_time_with_red_lapsed()
+    ending = missed_ending(watch("bo", "push H6 E\n"))
+    expect rejoin("ann", keys.red) == ending
+  })
+}
