@@ -1336,3 +1336,19 @@ test "a lapsed player gets the ending" with scenarios {
     expect rejoin("ann", keys.red) == ending
   })
 }
+
+test "a wrong key of any length gets the same refusal, even past the limit on a line"
+    with scenarios {
+  with_server(() => {
+    keys = begin_game()
+    for size in [21, 247, 248, 249, 5000, 100_000] {
+      key = keys.red.pad_end(size, 'x')
+      expect rejoin("cy", key) == no_such_key
+      expect rejoin("bo", key) == "error: you're already in a game\n"
+    }
+
+    expect rejoin("cy", "é".repeat(200)) == no_such_key
+    expect rejoin("cy", keys.red.pad_end(300)) == "error: that line is too long\n"
+    expect receive("ann") == ""
+  })
+}

@@ -27,7 +27,7 @@ pub const options: listener.Options = listener.Options {
 // However the connection ends, even in a panic, its Session is dropped, and that runs the cleanup.
 unique type Session {
   client: ClientId,
-  is_too_long: Bool = false,          // whether the start of the line that's arriving was dropped
+  long_line: Text? = none,            // the start of the line that's arriving, if it's too long
   has_heard_of_others: Bool = false,  // whether it has been sent news of coming and going
 } cleanup disconnect(client)
 
@@ -108,14 +108,22 @@ fn send_patiently(edit connection: listener.Connection, edit session: Session, t
 fn run_next_line(edit connection: listener.Connection, edit session: Session) {
   // A long line is dropped as it arrives. `skip_line` would hold up news until it ended.
   input = next_line(edit connection, session.client) catch :too_long {
+    if session.long_line is none {
+      session.long_line = connection.buffered()[..max_line_size].utf8_lossy()
+    }
+
     connection.skip(connection.buffered().find_or_end('\n'))
-    session.is_too_long = true
     return
   }
 
-  line = input else return
-  if replace(edit session.is_too_long, false) {
-    return tell(session.client, "error: that line is too long")
+  var line = input else return
+  if session.long_line.take() is some(start) {
+    // A wrong key of any length gets the same refusal.
+    if not command.has_long_key(start) {
+      return tell(session.client, "error: that line is too long")
+    }
+
+    line = start
   }
 
   // People mistype, so a bad line doesn't close the connection.
