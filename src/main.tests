@@ -1352,3 +1352,109 @@ test "a wrong key of any length gets the same refusal, even past the limit on a 
     expect receive("ann") == ""
   })
 }
+
+// Red, who is away, returns and drops this many times, and reads their own replies.
+fn return_and_drop(key: Str, times: Int) {
+  for _ in 0..times {
+    socket = net.connect("127.0.0.1", scenarios.port)
+    socket.add("rejoin 1 {key}\n")
+    var reply = List<u8>()
+    while not reply.contains("You are red.") {
+      expect tasks.limit_waits(1s, () => Net.read(socket, edit reply, 1 << 12)) is :ok(_)
+    }
+
+    Net.close(socket)
+    _ = tasks.sleep(1ms)
+  }
+}
+
+test "a player who stops reading outlasts 10,000 returns, and then learns the true status"
+    with scenarios {
+  set_time_limit(120s)
+  with_server(() => {
+    keys = begin_game()
+    close("ann")
+    return_and_drop(keys.red, 9999)
+    _ = rejoin("ann", keys.red)
+    _ = send("ann", "domino I6 WE\n")
+    wait(3m)
+
+    unread = catch_up("bo")
+    expect not unread.contains("error") and 0 < unread.count("red is back.") < 10_000
+    expect unread.ends_with(
+      "\nred stands a domino at I6 EW.\nTurn 1 of 1: red may stand 2 pieces.\n"
+    )
+  })
+}
+
+// Blue reads nothing while Red lapses, comes back and pushes. Returns the lines that Blue then
+// gets.
+fn read_after_returns(times: Int) -> List<Text> {
+  var heard = ""
+  with_server(() => {
+    keys = begin_game()
+    for (pause, line) in [(0s, "domino I6 WE\n"), (610s, "push I6 E\n"), (70s, "")] {
+      close("ann")
+      return_and_drop(keys.red, times)
+      wait(pause)
+      _ = send("ann", "rejoin 1 {keys.red}\n{line}")
+    }
+
+    heard = catch_up("bo")
+  })
+
+  heard.lines().map(line => copy line)
+}
+
+// Each piece of news that's taken out has a status after it, which goes too.
+fn without_returns(lines: [Text]) -> List<Text> {
+  var kept = List<Text>(), at = 0
+  while at < lines.size {
+    if lines[at].starts_with("red is ") {
+      at += 2
+    } else {
+      kept.push(lines[at])
+      at += 1
+    }
+  }
+
+  kept
+}
+
+test "however often another player returns, a late reader misses no other news" with scenarios {
+  set_time_limit(120s)
+  quiet = read_after_returns(0)
+  busy = read_after_returns(1500)
+  expect without_returns(busy) == without_returns(quiet)
+  expect busy.has("red has chosen a push.") and busy.count(line => line == "red is back.") < 4500
+  expect busy.last() == "Time to push, in secret. Waiting for blue."
+}
+
+test "a player who falls too far behind in the game itself is away, and can return" with scenarios {
+  set_time_limit(120s)
+  with_server(() => {
+    keys = begin_game(turns: 50)
+    close("ann")
+    return_and_drop(keys.red, 1500)  // An empty socket would take most of this game's 110 KB.
+    var heard = rejoin("ann", keys.red)
+    while not heard.contains("blue is cut off.\n") {
+      expect heard.ends_with("red may stand 3 pieces.\n") or heard.starts_with("Welcome back.")
+      heard = send("ann", "pass\n") + await_time_up("ann")
+    }
+
+    expect rejoin("bo-2", keys.blue).starts_with("Welcome back.\n")
+    expect receive("ann").starts_with("blue is back.\n")
+  })
+}
+
+test "a return that races the last push gets the ending, one way or the other" with scenarios {
+  with_server(() => {
+    keys = build_to_an_oasis()
+    _ = send("ann", "push H6 E\n")
+    close("ann")
+    lines = [("ann", "rejoin 1 {keys.red}\n"), ("bo", "push I6 E\n")]
+    replies = simulate(only: [], () => tasks.map(lines, ((name, line)) => watch(name, line)))
+    expect replies[0].cut_text("red pushes").1 == replies[1].cut_text("red pushes").1
+    expect replies[0].ends_with("Game over: blue wins.\n")
+  })
+}
