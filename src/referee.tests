@@ -11,7 +11,15 @@ import ./model
 import ./moves { Move }
 import ./picture
 
-pub type Action = move(Color, line: Text, Move) | leave(Color) | quit(Color) | dawdle | time_up
+pub type Action =
+  | move(Color, line: Text, Move)
+  | leave(Color)
+  | quit(Color)
+  | drop(Color)
+  | rejoin(Color)
+  | take_over(Color)
+  | dawdle
+  | time_up
 
 pub data Referee {
   colors: List<Color>,
@@ -19,6 +27,8 @@ pub data Referee {
   map: Desert,
   seated: List<Color>,
   turns_left: List<(Int, Color)>,  // The first is being taken. With none left, it's time to push.
+  away: Set<Color> = Set(),
+  lapsed: Set<Color> = Set(),  // These are away too.
   standing: Field = Field(),
   pieces_stood: Int = 0,  // in this turn
   pushes: Map<Color, Push> = Map(),
@@ -35,12 +45,16 @@ pub fn Referee.new(player_count: Int, turns: Int, seed: Int) -> Referee {
 // This changes whenever a new clock should start.
 pub fn Referee.stage(self) -> (Int, Color)? { @turns_left.first() }
 
-fn Referee.awaited(self) -> List<Color> {
+pub fn Referee.awaited(self) -> List<Color> {
   if @stage() is some((_, color)) { return [color] }
-  @seated.filter(color => not @pushes.has(color))
+  @seated.filter(color => not @pushes.has(color) and not @lapsed.has(color))
 }
 
-// Returns all that each seated player is sent, or none if nothing happened.
+pub fn Referee.connected(self) -> List<Color> { @seated.filter(color => not @away.has(color)) }
+
+pub fn Referee.is_unscored(self) -> Bool { @seated.all(color => @lapsed.has(color)) }
+
+// Returns all that the connected players are sent, or none if there's no news.
 pub fn Referee.apply(edit self, action: Action) -> Text? {
   before = @stage()
   news: Text = match action {
@@ -50,14 +64,25 @@ pub fn Referee.apply(edit self, action: Action) -> Text? {
       @turns_left.retain(((_, each)) => each != color)
       "{color.name} leaves."
     }
-    :dawdle => return none
+    :drop(color) => {
+      @away.add(color)
+      "{color.name} is cut off."
+    }
+    :rejoin(color) => {
+      @away.swap_remove(color)
+      @lapsed.swap_remove(color)
+      "{color.name} is back."
+    }
+    :take_over(_) | :dawdle => return none
     :time_up => {
       late = names(@awaited(), ", ")
+      if before is some((_, color)) and @away.has(color) { @lapsed.add(color) }
       if before is none { @is_over = true } else { @turns_left.remove(0) }
       "Time is up for {late}."
     }
   }
 
+  while @stage() is some((_, color)) and @lapsed.has(color) { @turns_left.remove(0) }
   if @is_over or @awaited().is_empty() {
     @is_over = true
     return "{news}\n{@ending()}"
@@ -93,6 +118,14 @@ fn Referee.status(self) -> Text {
     @stage() else return "Time to push, in secret. Waiting for {names(@awaited(), ", ")}."
   pieces = ["3 pieces", "2 pieces", "1 piece"][@pieces_stood]
   "Turn {turn} of {@turns}: {color.name} may stand {pieces}."
+}
+
+// The reply to `map`.
+pub fn Referee.view(self, color: Color) -> Text {
+  var text = "{picture.draw(@map, @standing)}\n{picture.legend}\n"
+  away = @colors.filter(each => @away.has(each))
+  if not away.is_empty() { text.add("Away: {names(away, ", ")}.\n") }
+  "{text}You are {color.name}. {@status()}\n"
 }
 
 pub fn Referee.ending(self) -> Text {
@@ -148,11 +181,23 @@ fn spelled(cell: Cell, piece: Piece, at: Str) -> Text {
   }
 }
 
+// Like `pick`, for players whose connections come and go.
+pub fn Referee.pick_with_drops(self, edit rng: random.Rng) -> Action {
+  is_stuck = @awaited().all(color => @away.has(color))
+  if not is_stuck and rng.chance(0.75) { return @pick(edit rng) }
+  if is_stuck and rng.chance(0.4) { return :time_up }
+
+  color = @seated[rng.below(@seated.size)]
+  if @away.has(color) { return :rejoin(color) }
+  if rng.chance(0.2) { :take_over(color) } else { :drop(color) }
+}
+
 // Most actions are a fair move by a player who's awaited. The rest may well be refused.
 pub fn Referee.pick(self, edit rng: random.Rng) -> Action {
   is_pushing = @stage() is none
-  anyone = @seated[rng.below(@seated.size)]
-  awaited = @awaited()[rng.below(@awaited().size)]
+  anyone = @connected()[rng.below(@connected().size)]
+  movers = @awaited().filter(color => not @away.has(color))
+  awaited = movers[rng.below(movers.size)]
   may_leave = @seated.size > 1 and (is_pushing or rng.chance(0.3))
   match rng.below(30) {
     0 if may_leave => :leave(anyone)
