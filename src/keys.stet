@@ -7,6 +7,10 @@ pub const key_size = 20
 
 pub type Keyring { keys: Map<Color, Text> = Map() }
 
+pub spec fn Keyring.opens(self, color: Color, key: Str) -> Bool {
+  @keys.get(color) is some(issued) and issued == key
+}
+
 pub fn Keyring.new() -> Keyring { Keyring {} }
 
 // Returns a fresh key for this seat, of lower-case letters and digits.
@@ -21,10 +25,21 @@ fn random_half() -> Text {
   clock.random_id(36.pow(key_size / 2)).to_radix(36, key_size / 2)
 }
 
-pub fn Keyring.void(edit self, color: Color) { @keys.swap_remove(color) }
+pub fn Keyring.void(edit self, color: Color) {
+  claim not @keys.has(color)
+  claim every other: Color { other == color or @keys.get(other) == (old @keys).get(other) }
+
+  @keys.swap_remove(color)
+}
 
 // The time that this takes doesn't tell how much of a guess was right.
 pub fn Keyring.owner_of(self, key: Str) -> Color? {
+  claim if result is some(color) {
+    @opens(color, key)
+  } else {
+    every color: Color { not @opens(color, key) }
+  }
+
   Color.all.first_where(
     color => @keys.get(color) is some(issued) and sha256.constant_time_eq(issued, key)
   )

@@ -214,6 +214,16 @@ pub fn Lobby.join(edit self, edit tx: Tx, client: ClientId, id: GameId) {
 // `game` is none if the client didn't give a number.
 pub fn Lobby.rejoin(edit self, edit tx: Tx, client: ClientId, game: GameId?, key: Str)
     fails Mistake {
+  // Only a seat's own key gets it, and a refusal changes nothing.
+  claim before Lobby.reseat(_, _, seated, seat) {
+    seated == client
+      and seat.game == game
+      and (old @rooms).get(seat.game) is some(room)
+      and room.keys.opens(seat.color, key)
+  }
+
+  claim if fails { identical(self, old self) }
+
   if @is_seated(client) { fail Mistake.already_seated }
   id = game else fail Mistake.no_such_key
   if @archive.ending_for(id, key) is some(ending) {

@@ -5,6 +5,7 @@ import net
 import tasks
 import server/listener
 import ./game
+import ./keys
 import ./lobby { Shared }
 import ./moves
 import ./talk
@@ -27,6 +28,11 @@ claim never uses game.Game.stand except [moves.make]
 claim never uses game.Game.pass except [moves.make]
 claim never uses game.Game.choose_push except [moves.make]
 claim never uses moves.make except [lobby.Lobby.make_move]
+
+// A seat is only ever given by `join`, or by `rejoin` to whoever has its key.
+claim never uses game.Game.sit except [lobby.Lobby.join]
+claim never uses keys.Keyring.issue except [lobby.Lobby.join]
+claim never uses lobby.Lobby.reseat except [lobby.Lobby.rejoin]
 
 // The exit code is 2 for a bad option, and 1 for any other failure.
 fn main() {
