@@ -51,6 +51,14 @@ tick 15: blue WINS the oasis at K4
 
 A full game, such as `new 2`, has six turns each on a random map.
 
+## Coming back
+
+`new` and `join` give you a line such as `If you're cut off, come back with: rejoin 1 KEY`. Keep it to yourself. If your connection drops once the game has begun, connect again and type that command. You keep your seat, the rest of your turn and a push that you've chosen. It works even if your old connection still looks open.
+
+Your clock runs while you're away. If it runs out, you lapse: until you return, your turns are skipped and your push isn't awaited. A game ends unscored once everyone has left or lapsed.
+
+If the game was scored without you, the same command shows its ending. The server keeps the last 100, until it shuts down. `leave` and `quit` give up your seat and its key, and so does disconnecting before the game begins.
+
 ## What's proved
 
 **The collapse**
@@ -69,28 +77,32 @@ These two groups stop at the falls, the awards and the list of winners. Putting 
 **A game**
 - Only the color whose turn it is can build or pass, and it can stand just the pieces that fit. A piece stands where it was put, and a new domino is that color's and touches the field. A refused move changes nothing.
 - No domino is removed, changes hands or loses an end, whoever moves, leaves or runs out of time.
-- Turns go in order among the seated players, and end with a third piece, a pass, leaving or running out of time. A game never goes back, so each wait that runs out brings its end nearer.
-- When it's time to push, each player can push once, at any end of any domino. Nothing in the game changes or drops that push. The game ends when all the seated players have chosen, and no sooner unless the time runs out.
+- Turns go in order among the seated players who haven't lapsed, and end with a third piece, a pass, leaving or running out of time. A game never goes back, so each wait that runs out brings its end nearer.
+- When it's time to push, each player can push once, at any end of any domino. Nothing in the game changes or drops that push. The game ends when all the seated players who haven't lapsed have chosen, and no sooner unless the time runs out.
+- Being cut off or returning changes nobody's turn, pieces or push. When time runs out, a player lapses just if it was their turn and they're away.
 
 **The secret**
-- A game gives out its pushes only once it's over. Until then, the news of a move, a refusal, the map, the status and the game's summary are the same whichever pushes were chosen.
+- A game gives out its pushes only once it's over. Until then, the news of a move, a refusal, the map, the status, the welcome back and the game's summary are the same whichever pushes were chosen.
 
 This covers the events and reports that src/secrecy.stet lists. It doesn't cover anything that the lobby or a connection adds to them, or how long a reply takes, which varies by a few microseconds with the cell that's named.
 
 **The lobby**
-- A client's move is made for the color of its seat, and changes no other game. Nothing that the lobby does takes a domino out of a game that's still going, or closes a game that still has two players before it's time to push.
-- Each turn has one clock, and the pushes share one. It's set to the move time as that stage begins, and nothing restarts or stops it. Only the check of the clocks can time a player out, and it leaves a game alone until its time is up.
+- A client's move is made for the color of its seat, and changes no other game. Nothing that the lobby does takes a domino out of a game that's still going, or closes a game that still has two players who haven't lapsed before it's time to push.
+- Each turn has one clock, and the pushes share one. It's set to the move time as that stage begins, and nothing restarts or stops it, not even going and returning. Only the check of the clocks can time a player out, and it leaves a game alone until its time is up.
+- `rejoin` only seats a client that gives the key that's held for that seat, and a refused one changes nothing. That keys are fresh, and are voided when they should be, is only tested.
 - Taking or giving up a seat in a game that still needs players afterward leaves everyone else's seat alone, and its news never counts anyone else as too far behind. That their connections then stay open is only tested.
 
-These would also hold of a lobby that refused every move, or never looked at its clocks. That it does neither is only tested.
+These would also hold of a lobby that refused every move or key, or never looked at its clocks. That it does neither is only tested.
 
 ## What's only tested
 
 - The exact times of falls, which the proofs take from the code. A separate model checks them, along with each player's total, on 200 random fields.
-- The path from a client's line to the text that's sent: reading commands, seating clients, acting on a deadline or a dropped connection, and reporting the collapse and the winners. A referee that's written from the rules predicts all that the players are told in 30 random games for two to four, apart from the opening and the wording of refusals. It borrows the real code that makes and draws the map, and that fits pieces.
+- The path from a client's line to the text that's sent: reading commands, seating clients, acting on a deadline or a dropped connection, and reporting the collapse and the winners. A referee that's written from the rules predicts all that the players are told in 75 random games for two to four, apart from the opening and the wording of refusals. In 45 of them, players may drop, lapse, return and take over their seats. It borrows the real code that makes and draws the map, and that fits pieces.
 - That the whole server sends the others the same text whatever a player has pushed, for 18 pushes in a game for four.
 - The rest of making maps, and drawing them. Every cell of 20 random maps is looked up by its name, and checked against the legends, including whose domino has each end.
 - That a host keeps their connection however late they read of others joining and leaving, misses nothing else, and ends with the true count. A client that piles up replies to its own commands is still disconnected.
+- That a color has at most one connection, that nobody else is sent its key, and which endings are kept.
+- That a player who stops reading keeps their connection while another goes and returns 10,000 times, misses no other news, and ends with the true status.
 - The pace of a collapse, races for a seat or with the clock, slow and silent clients, the limits on lines and lists, and shutting down.
 
 ## What's checked at run time

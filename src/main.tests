@@ -926,6 +926,7 @@ test "the rules and the commands are explained in 80 columns" with scenarios {
   with_server(() => {
     text = send("ann", "rules\nhelp\n")
     expect text.contains("An exact tie is shared.") and text.contains("push CELL SIDE")
+    expect text.contains("If you're cut off") and text.contains("rejoin GAME KEY")
     expect text.lines().all(line => line.size <= 80)
   })
 }

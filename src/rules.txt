@@ -13,3 +13,8 @@ step uphill, and 8 up a steeper slope. Waves that meet head on stop each other,
 and a domino that's hit two ways on one tick jams.
 An oasis holds 12 water, which goes to the owner of the first domino to fall
 into it. An exact tie is shared. The most water wins.
+If you're cut off once a game has begun, you keep your seat, pieces and push.
+  rejoin 1 KEY  brings you back, with the game and key that you were given.
+Your clock runs meanwhile. If it runs out, your turns are skipped and your push
+isn't awaited until you return. If the game has been scored, your key shows its
+ending. Anyone who has your key can take your seat. Leave and quit give it up.

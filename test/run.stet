@@ -1,6 +1,6 @@
 // Plays the largest games through the built server, many at once and over real sockets. Each has
 // four players and fifty turns, and goes on until no piece fits on the map. Before them, a stranger
-// sends a waiting host more news than a socket holds.
+// sends a waiting host more news than a socket holds, and so does a player who keeps returning.
 //
 // PROGRAM is the server's path, and PORT is a free port.
 import exec
@@ -28,6 +28,7 @@ fn main() {
   if Exec.stream(server, :output)?.next() is none { panic("the server didn't start") }
 
   pester_a_host(port)
+  pester_a_player(port)
   _ = tasks.map_index(game_count, seed => play_game(port, seed))
 
   // On Windows, :term is a kill.
@@ -56,6 +57,37 @@ fn pester_a_host(port: net.Port) {
   }
 }
 
+// Blue reads nothing while Red returns and drops 10,000 times.
+fn pester_a_player(port: net.Port) {
+  sockets = List.filled_by(2, _ => net.connect("127.0.0.1", port))
+  var red = listener.wrap_outgoing(sockets[0].id(), 60s)
+  var blue = listener.wrap_outgoing(sockets[1].id(), 60s)
+  send(edit red, "new 2 1 3")
+  rejoin = read_rejoin_command(edit red)
+  send(edit blue, "join 2")
+  _ = read_through(edit blue, "Turn 1 ")
+  for _ in 0..10_000 { _ = visit(port, rejoin, "You have ") }
+
+  send(edit red, "{rejoin}\ndomino I6 WE")
+  news = read_through(edit blue, "Turn 1 of 1: red may stand 2 pieces.")
+  if not news.contains("red is back.\n") or not news.contains("red stands a domino at I6 EW.\n") {
+    panic("blue missed the news")
+  }
+}
+
+fn read_rejoin_command(edit player: listener.Connection) -> Text {
+  reply = read_through(edit player, "If you're cut off")
+  copy reply.cut_text("come back with: ").1?.trim_end() else panic("no key")
+}
+
+// Sends one line on a connection of its own, and reads the reply through the line with `prefix`.
+fn visit(port: net.Port, line: Str, prefix: Str) -> Text {
+  socket = net.connect("127.0.0.1", port)
+  var visitor = listener.wrap_outgoing(socket.id(), 60s)
+  send(edit visitor, line)
+  read_through(edit visitor, prefix)
+}
+
 fn play_game(port: net.Port, seed: Seed) {
   map = desert.generate(seed)
   var standing = Field()
@@ -65,6 +97,7 @@ fn play_game(port: net.Port, seed: Seed) {
   sockets = List.filled_by(player_count, _ => net.connect("127.0.0.1", port))
   var players = sockets.map(socket => listener.wrap_outgoing(socket.id(), 60s))
   send(edit players[0], "new {player_count} {turn_count} {seed}")
+  rejoin = read_rejoin_command(edit players[0])
   joined = read_through(edit players[0], "red joins game ")
   id = joined.lines().last()?.words().get(3)?.trim_suffix(":") else panic("no game number")
   for seat in 1..player_count {
@@ -90,6 +123,10 @@ fn play_game(port: net.Port, seed: Seed) {
   var endings = List<Text>()
   for edit player in players { endings.push(read_through(edit player, "Game over: ")) }
   if endings.any(ending => ending != endings[0]) { panic("the players saw different endings") }
+  if visit(port, rejoin, "Game over: ").cut_text("red pushes").1
+      != endings[0].cut_text("red pushes").1 {
+    panic("the key didn't give the whole ending")
+  }
 
   hits = collapse.play(map, standing, [Push { spot: Spot { cell: grid.middle }, toward: :north }])
   shown_count = endings[0].count(" falls ") + endings[0].count(" jams")
