@@ -1,7 +1,7 @@
 # Notes
 
 ## Open questions about the spec
-None.
+- Should there be a limit on games with nobody connected? Each holds about 2 KB until its players have all lapsed, which takes up to four move times, and a client can start them as fast as it can connect. The ticket gives no limit, so there's none.
 
 ## Rules that must always hold
 1. A domino falls at most once, and only when it's pushed or a neighbor strikes it.
