@@ -90,7 +90,7 @@ This covers the events and reports that src/secrecy.stet lists. It doesn't cover
 - A client's move is made for the color of its seat, and changes no other game. Nothing that the lobby does takes a domino out of a game that's still going, or closes a game that still has two players who haven't lapsed before it's time to push.
 - Each turn has one clock, and the pushes share one. It's set to the move time as that stage begins, and nothing restarts or stops it, not even going and returning. Only the check of the clocks can time a player out, and it leaves a game alone until its time is up.
 - `rejoin` only seats a client that gives the key that's held for that seat, and a refused one changes nothing. That keys are fresh, and are voided when they should be, is only tested.
-- Taking or giving up a seat in a game that still needs players afterward leaves everyone else's seat alone, and its news never counts anyone else as too far behind. That their connections then stay open is only tested.
+- Taking or giving up a seat in a game that still needs players afterward leaves everyone else's seat alone, and its news never counts anyone else as too far behind. Nor does the news that a player is cut off or back. That their connections then stay open is only tested.
 
 These would also hold of a lobby that refused every move or key, or never looked at its clocks. That it does neither is only tested.
 

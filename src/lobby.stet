@@ -222,6 +222,10 @@ pub fn Lobby.rejoin(edit self, edit tx: Tx, client: ClientId, game: GameId?, key
       and room.keys.opens(seat.color, key)
   }
 
+  claim if succeeds and @clients.get(client)?.seat is some(seat) {
+    (old @rooms).get(seat.game) is some(room) and room.keys.opens(seat.color, key)
+  }
+
   claim if fails { identical(self, old self) }
 
   if @is_seated(client) { fail Mistake.already_seated }
@@ -259,8 +263,12 @@ fn Lobby.cut_off(edit self, edit tx: Tx, seat: Seat) {
 
 // There's no end to how often a player can go and return, so the others may skip the news of it.
 fn Lobby.tell_others(edit self, edit tx: Tx, seat: Seat, news: Str) {
+  claim spares_others(old self, self, none)
+
   lines = "{news}\n{report.status(@rooms.at(seat.game).game)}"
   for color, member in copy @rooms.at(seat.game).members {
+    invariant spares_others(old self, self, none)
+
     if color != seat.color { @tell_skippable(edit tx, member, lines) }
   }
 }
