@@ -9,13 +9,15 @@ None.
 3. Waves that arrive on the same tick are treated alike, whoever placed or pushed first.
 4. An oasis goes to the owner of the first domino to reach it, and an exact tie is shared.
 5. Nobody learns my push until everyone who's awaited has chosen.
-6. Nobody builds out of turn or apart from the field, and nobody takes away a domino that I stood.
+6. Nobody builds out of turn or apart from the field, and nobody else takes away a domino that I stood. Once a turn has ended, for any reason, its pieces are final.
 7. A player who drops out or goes silent can't hold up my game for good.
 8. The map tells me whose domino has each end that it draws.
 9. Nobody else's joining or leaving costs me my seat or my connection.
 10. Only my key gets my seat, nobody else is ever sent it, and at most one connection moves for my color at a time.
 11. Being cut off and returning gains me no time, piece or second push, and tells me nobody's push early.
 12. However often another player goes and returns, they can't hold up my game for good, or cost me my seat or my connection.
+13. A piece that I took back plays no part in the collapse.
+14. Taking back gains nobody time, or more than three pieces from one turn.
 
 ## Other rules that a player would notice
 The game's own rules are in src/rules.txt, which README.md links to.
@@ -31,6 +33,10 @@ The game's own rules are in src/rules.txt, which README.md links to.
 - On every map, a crossing's first letter is the domino that runs east and west, and its second the one that runs north and south. Each is in lower case if its own domino fell. Which is on top doesn't show.
 - Pushes of one domino in the same direction count as one.
 - A game begins when its last seat is taken. Seats fill, and turns go, in the order red, blue, green, yellow.
+- `undo` leaves the field as it was before the piece. Taking back a fork that replaced a domino brings that domino back, with its owner and its two ends. Taking back a crossing leaves the domino under it.
+- After an `undo`, the game's players hear a line such as `red takes back the fork at I6.`, which names the piece as its command did, and then the status, with no map.
+- A refused `undo` doesn't count toward a turn's three, and nobody else hears of it. It gets the first of these that applies: its usage if more words follow, whatever `pass` would be refused with, `error: you have no piece to take back`, and `error: you've already taken back three pieces this turn`.
+- A player who returns or takes over their seat within their turn can still take back what they stood in it. What they had already taken back still counts toward the three.
 - Each `new` or `join` gives a fresh key of 20 unpredictable lower-case letters and digits. `leave`, `quit`, and disconnecting before the game begins give up the seat and void the key. Using a key doesn't change it.
 - A player who gives up their seat can't return to a game that has begun. Their turns are skipped, but their dominoes, and a push that they had chosen, stay and can still win.
 - Once a game has begun, a player whose connection ends in any other way is away, and keeps their seat, remaining pieces and chosen push. The others hear `red is cut off.` and the status. `map` lists those who are away, lapsed or not, in seat order, before its last line.
