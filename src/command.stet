@@ -15,6 +15,7 @@ pub type Command =
   | join(game: Int)
   | rejoin(game: Int?, key: Text)
   | stand(Cell, Piece)
+  | undo
   | pass
   | push(Cell, toward: Side)
   | map
@@ -29,6 +30,7 @@ table Verb | operands: Str            | purpose: Str {
   domino   | "CELL ENDS"              | "stand a domino, as in: domino I6 WE"
   fork     | "CELL ENDS"              | "stand a fork, as in: fork I6 WNS"
   crossing | "CELL"                   | "stand a crossing over a straight domino"
+  undo     | ""                       | "take back your last piece of this turn"
   pass     | ""                       | "end your turn early"
   push     | "CELL SIDE"              | "choose your secret push, as in: push I6 E"
   map      | ""                       | "show the map, and whose move it is"
@@ -76,6 +78,7 @@ fn with_operands(verb: Verb, operands: [Str]) -> Command? {
     (:domino, [cell, ends]) => :stand(try Cell.parse(cell), :domino(try Sides.parse(ends)))
     (:fork, [cell, ends]) => :stand(try Cell.parse(cell), :fork(try Sides.parse(ends)))
     (:crossing, [cell]) => :stand(try Cell.parse(cell), :crossing)
+    (:undo, []) => :undo
     (:pass, []) => :pass
     (:push, [cell, side]) => :push(try Cell.parse(cell), try Side.parse(side))
     (:map, []) => :map

@@ -5,6 +5,7 @@ import ./field { Color, Field, Piece, Spot }
 import ./grid { Cell, Side }
 
 pub const pieces_per_turn = 3
+const undos_per_turn = 3
 pub const max_turns = 50  // Two players could fill the map in fewer.
 
 pub type PlayerCount = Int where 2 <= it <= 4
@@ -18,10 +19,16 @@ pub type Stage = gathering | building(turn: Int, color: Color) | pushing | over
 // A player lapses if their time runs out while they're away. The game then goes on without them.
 pub type Presence = connected | away | lapsed
 
+// A piece that can still be taken back. A fork may have replaced a domino, so it isn't enough to
+// clear the cell.
+data Placement { cell: Cell, piece: Piece, field_before: Field }
+
 pub table Refusal | message: Str {
   no_seat         | "that game has already begun"
   not_building    | "this isn't the time to build"
   not_your_turn   | "it isn't your turn"
+  nothing_to_undo | "you have no piece to take back"
+  no_undos_left   | "you've already taken back three pieces this turn"
   not_pushing     | "this isn't the time to push"
   already_chosen  | "you've already chosen your push"
   no_such_end     | "no domino there has an end on that side"
@@ -33,12 +40,14 @@ pub type Game {
   pub readonly field: Field,
   pub readonly stage: Stage = :gathering,
   pub readonly pieces_left: Int = 0,  // in this turn
+  undos_left: Int = 0,                // in this turn
+  placements: List<Placement> = [],   // in this turn, oldest first
   pub readonly seated: Map<Color, Presence> = Map(),
   pushes: Map<Color, Push> = Map(),  // Other modules only get these from `revealed_pushes`.
 }
-  // Nothing that happens in a game takes a domino away. Only a piece changes the field at all.
-  claim every pub method { field.keeps_dominoes(old @field, @field) }
-  claim every pub method except [stand] { identical(@field, old @field) }
+  // Nothing but `undo` takes a domino away. Only that and a piece change the field at all.
+  claim every pub method except [undo] { field.keeps_dominoes(old @field, @field) }
+  claim every pub method except [stand, undo] { identical(@field, old @field) }
   claim every pub method { @setup == old @setup and identical(@desert, old @desert) }
 
   // A push is at the end of a domino, and once it's chosen, nothing changes or drops it.
@@ -74,6 +83,11 @@ spec fn progress(game: Game) -> Int {
 }
 
 spec fn place(turn: Int, color: Color) -> Int { 4 * turn + Int(color) }
+
+// The field as this turn began, which has just the pieces that are final.
+pub spec fn final_field(game: Game) -> Field {
+  if game.placements.is_empty() { game.field } else { game.placements[0].field_before }
+}
 
 pub spec fn is_active(game: Game, color: Color) -> Bool {
   game.seated.get(color) is some(:connected | :away)
@@ -221,9 +235,24 @@ pub fn Game.stand(edit self, color: Color, cell: Cell, piece: Piece) {
   }
 
   turn = @turn_of(color)
+  placement = Placement { cell, piece, field_before: @field }
   @field.stand(@desert, color, cell, piece)
+  @placements.push(placement)
   @pieces_left -= 1
   if @pieces_left == 0 { @begin_turn(turn, Int(color) + 1) }
+}
+
+// Takes back the latest piece of this turn that still stands, and returns it.
+pub fn Game.undo(edit self, color: Color) -> (Cell, Piece) fails Refusal {
+  _ = @turn_of(color)
+  if @placements.is_empty() { fail Refusal.nothing_to_undo }
+  if @undos_left == 0 { fail Refusal.no_undos_left }
+
+  Placement { cell, piece, field_before } = @placements.remove(@placements.size - 1)
+  @field = field_before
+  @pieces_left += 1
+  @undos_left -= 1
+  (cell, piece)
 }
 
 // Ends the player's turn early.
@@ -248,6 +277,8 @@ fn Game.begin_turn(edit self, turn: Int, first_seat: Int) {
   proved require 1 <= turn <= @setup.turns
 
   @pieces_left = pieces_per_turn
+  @undos_left = undos_per_turn
+  @placements.clear()
   if @next_player(first_seat) is some(color) {
     @stage = :building(turn, color)
   } else if turn < @setup.turns and @next_player(0) is some(color) {
@@ -332,6 +363,8 @@ pub spec fn look_alike(a: Game, b: Game) -> Bool {
     and identical(a.field, b.field)
     and identical(a.stage, b.stage)
     and identical(a.seated, b.seated)
+    and identical(a.placements, b.placements)
     and a.pieces_left == b.pieces_left
+    and a.undos_left == b.undos_left
     and every color: Color { a.pushes.has(color) == b.pushes.has(color) }
 }

@@ -53,6 +53,10 @@ pub type Lobby {
     }
   }
 
+  claim every method except [visit_tables, announce, make_move] {
+    if succeeds { keeps_all_dominoes(old self, self) }
+  }
+
   // Each stage's clock is set to the whole move time as that stage begins.
   claim every method { @move_time == old @move_time }
   claim every method except [visit_tables, announce] {
@@ -66,13 +70,22 @@ pub type Lobby {
     }
   }
 
-// No game loses a domino. Each turn has one clock, and so do the pushes, and nothing restarts or
-// stops it.
+// No game loses a domino from a turn that has ended. Each turn has one clock, and so do the pushes,
+// and nothing restarts or stops it.
 spec fn is_fair_change(before: Lobby, after: Lobby) -> Bool {
   every id in 1..=before.last_game {
     if before.rooms.get(id) is some(was) and after.rooms.get(id) is some(now) {
-      field.keeps_dominoes(was.game.field, now.game.field)
+      field.keeps_dominoes(game.final_field(was.game), game.final_field(now.game))
         and (now.game.stage != was.game.stage or now.deadline == was.deadline)
+    }
+  }
+}
+
+// No game loses a domino, even from the turn that's being taken.
+spec fn keeps_all_dominoes(before: Lobby, after: Lobby) -> Bool {
+  every id in 1..=before.last_game {
+    if before.rooms.get(id) is some(was) and after.rooms.get(id) is some(now) {
+      field.keeps_dominoes(was.game.field, now.game.field)
     }
   }
 }
@@ -304,6 +317,8 @@ pub fn Lobby.make_move(edit self, edit tx: Tx, client: ClientId, move: Move) {
   claim if (old @clients).get(client)?.seat is some(seat) {
     keeps_other_rooms(old self, self, seat.game)
   }
+
+  claim if succeeds and move is not :undo { keeps_all_dominoes(old self, self) }
 
   seat = @seat_of(client)
   edit game = @rooms.at_to_edit(seat.game).game

@@ -4,7 +4,7 @@ import ./game { Game }
 import ./grid { Cell, Side }
 import ./report
 
-pub type Move = stand(Cell, Piece) | pass | push(Cell, toward: Side)
+pub type Move = stand(Cell, Piece) | undo | pass | push(Cell, toward: Side)
 
 // Returns the news of the move, which all of the game's players are sent.
 pub fn make(edit game: Game, color: Color, move: Move) -> Text {
@@ -12,6 +12,10 @@ pub fn make(edit game: Game, color: Color, move: Move) -> Text {
     :stand(cell, piece) => {
       game.stand(color, cell, piece)
       report.placement(color, cell, piece)
+    }
+    :undo => {
+      (cell, piece) = game.undo(color)
+      report.taking_back(color, cell, piece)
     }
     :pass => {
       game.pass(color)

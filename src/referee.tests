@@ -30,7 +30,9 @@ pub data Referee {
   away: Set<Color> = Set(),
   lapsed: Set<Color> = Set(),  // These are away too.
   standing: Field = Field(),
-  pieces_stood: Int = 0,  // in this turn
+  pieces: List<(Color, Cell, Piece)> = [],  // all that were stood and not taken back
+  pieces_stood: Int = 0,                    // of those, in this turn
+  undo_count: Int = 0,                      // in this turn
   pushes: Map<Color, Push> = Map(),
   is_over: Bool = false,
 }
@@ -90,6 +92,7 @@ pub fn Referee.apply(edit self, action: Action) -> Text? {
 
   if @stage() == before { return "{news}\n{@status()}\n" }
   @pieces_stood = 0
+  @undo_count = 0
   "{news}\n{picture.draw(@map, @standing)}\n{@status()}\n"
 }
 
@@ -98,10 +101,12 @@ fn Referee.make(edit self, color: Color, move: Move) -> Text? {
   match move {
     :stand(cell, piece) => {
       @standing.stand(@map, color, cell, piece) catch _ { return none }
+      @pieces.push((color, cell, piece))
       @pieces_stood += 1
       if @pieces_stood == 3 { @turns_left.remove(0) }
       "{color.name} stands a {spelled(cell, piece, " at ")}."
     }
+    :undo => @take_back(color)
     :pass => {
       @turns_left.remove(0)
       "{color.name} passes."
@@ -111,6 +116,20 @@ fn Referee.make(edit self, color: Color, move: Move) -> Text? {
       "{color.name} has chosen a push."
     }
   }
+}
+
+// The field is built again from the hub, as if the piece had never been stood.
+fn Referee.take_back(edit self, color: Color) -> Text? {
+  if @pieces_stood == 0 or @undo_count == 3 { return none }
+  (_, cell, piece) = @pieces.pop() else panic("a piece was stood")
+  @pieces_stood -= 1
+  @undo_count += 1
+  @standing = Field()
+  for (owner, site, kept) in @pieces {
+    @standing.stand(@map, owner, site, kept) catch _ { panic("it fitted before") }
+  }
+
+  "{color.name} takes back the {spelled(cell, piece, " ").cut(' ').0} at {cell.name()}."
 }
 
 fn Referee.status(self) -> Text {

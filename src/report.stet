@@ -50,6 +50,14 @@ pub fn placement(color: Color, cell: Cell, piece: Piece) -> Text {
   }
 }
 
+pub fn taking_back(color: Color, cell: Cell, piece: Piece) -> Text {
+  match piece {
+    :domino(_) => "{color.name} takes back the domino at {cell.name()}."
+    :fork(_) => "{color.name} takes back the fork at {cell.name()}."
+    :crossing => "{color.name} takes back the crossing at {cell.name()}."
+  }
+}
+
 // Names the players who have to move.
 pub fn awaited(game: Game) -> Text { names(game.awaited()) }
 

@@ -152,6 +152,7 @@ fn obey(client: ClientId, line: Str) {
     :join(id) => state.join(edit tx, client, id)
     :rejoin(id, key) => state.rejoin(edit tx, client, id, key)
     :stand(cell, piece) => state.make_move(edit tx, client, :stand(cell, piece))
+    :undo => state.make_move(edit tx, client, :undo)
     :pass => state.make_move(edit tx, client, :pass)
     :push(cell, toward) => state.make_move(edit tx, client, :push(cell, toward))
     :map => state.tell(edit tx, client, state.view(client))
