@@ -963,7 +963,7 @@ fn perform(action: Action, keys: [Text], stage_began: Int, witness: Color?) -> T
 }
 
 // Plays a game at random, and checks all that each player is sent. Returns the finished game.
-fn play_refereed(seed: Int, has_drops: Bool = false) -> Referee {
+fn play_refereed(seed: Int, has_drops: Bool = false, has_undos: Bool = false) -> Referee {
   var rng = random.new(seed)
   var judge = Referee(player_count: 2 + seed % 3, turns: rng.between(1, 4), seed)
   _ = send("onlooker", "new 2\n")
@@ -975,7 +975,9 @@ fn play_refereed(seed: Int, has_drops: Bool = false) -> Referee {
   var stage_began = checkpoint().at
   for color in judge.colors { _ = receive(color.name) }
   while not judge.is_over {
-    action = if has_drops { judge.pick_with_drops(edit rng) } else { judge.pick(edit rng) }
+    undo = if has_undos { judge.pick_undo(edit rng) } else { none }
+    action = undo
+      else if has_drops { judge.pick_with_drops(edit rng) } else { judge.pick(edit rng) }
     stage = judge.stage()
     told = judge.apply(action)
     reply = perform(action, keys, stage_began, witness: judge.connected().first())
@@ -1057,6 +1059,18 @@ test "the referee also predicts random games whose players go and return" with s
   expect games.any(game => not game.is_unscored() and game.connected().is_empty())
   expect games.any(game => not game.is_unscored() and not game.lapsed.is_empty())
   expect games.any(game => game.away.any(color => game.pushes.has(color)))
+}
+
+test "the referee also predicts random games whose players take pieces back" with scenarios {
+  set_time_limit(120s)
+  var games = List<Referee>()
+  for seed in 0..30 {
+    with_server(() => games.push(play_refereed(seed, has_drops: seed % 2 == 1, has_undos: true)))
+  }
+
+  pieces = games.flat_map(game => game.taken_back)
+  expect pieces.size > 100 and pieces.has(:crossing) and pieces.any(piece => piece is :fork(_))
+  expect games.any(game => not game.taken_back.is_empty() and game.ending().contains(" WINS "))
 }
 
 const no_such_key = "error: no seat has that key\n"

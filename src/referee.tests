@@ -33,6 +33,7 @@ pub data Referee {
   pieces: List<(Color, Cell, Piece)> = [],  // all that were stood and not taken back
   pieces_stood: Int = 0,                    // of those, in this turn
   undo_count: Int = 0,                      // in this turn
+  taken_back: List<Piece> = [],
   pushes: Map<Color, Push> = Map(),
   is_over: Bool = false,
 }
@@ -124,6 +125,7 @@ fn Referee.take_back(edit self, color: Color) -> Text? {
   (_, cell, piece) = @pieces.pop() else panic("a piece was stood")
   @pieces_stood -= 1
   @undo_count += 1
+  @taken_back.push(piece)
   @standing = Field()
   for (owner, site, kept) in @pieces {
     @standing.stand(@map, owner, site, kept) catch _ { panic("it fitted before") }
@@ -198,6 +200,13 @@ fn spelled(cell: Cell, piece: Piece, at: Str) -> Text {
     :fork(ends) => "fork{at}{cell.name()} {ends.letters()}"
     :crossing => "crossing{at}{cell.name()}"
   }
+}
+
+// Most are by a player who has just stood a piece. Returns none if it's time for another action.
+pub fn Referee.pick_undo(self, edit rng: random.Rng) -> Action? {
+  if not rng.chance(if @pieces_stood > 0 { 0.5 } else { 0.1 }) { return none }
+  color = try rng.choice(if rng.chance(0.8) { @awaited() } else { @seated })
+  if @away.has(color) { none } else { :move(color, "undo", :undo) }
 }
 
 // Like `pick`, for players whose connections come and go.
