@@ -51,6 +51,12 @@ tick 15: blue WINS the oasis at K4
 
 A full game, such as `new 2`, has six turns each on a random map.
 
+## Taking a piece back
+
+If you mistype a piece, `undo` takes it off the field, and you have one more to stand. Another `undo` takes back the piece before it. You may take back three in each turn, and your clock runs on.
+
+A third piece still ends your turn at once. When a turn has ended, for any reason, its pieces are final.
+
 ## Coming back
 
 `new` and `join` give you a line such as `If you're cut off, come back with: rejoin 1 KEY`. Keep it to yourself. If your connection drops once the game has begun, connect again and type that command. You keep your seat, the rest of your turn and a push that you've chosen. It works even if your old connection still looks open.

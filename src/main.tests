@@ -927,6 +927,7 @@ test "the rules and the commands are explained in 80 columns" with scenarios {
     text = send("ann", "rules\nhelp\n")
     expect text.contains("An exact tie is shared.") and text.contains("push CELL SIDE")
     expect text.contains("If you're cut off") and text.contains("rejoin GAME KEY")
+    expect text.contains("You may take back three pieces") and text.count("\n  undo ") == 2
     expect text.lines().all(line => line.size <= 80)
   })
 }

@@ -5,6 +5,9 @@ of them has to meet an end of a neighbor.
   fork I6 WNS   has three, and splits a wave. It may also replace a domino
                 whose two ends it keeps, but then it keeps that color too.
   crossing I6   carries your line over a straight domino, without touching it.
+You may take back three pieces in each turn, while your clock runs on.
+  undo          takes back your latest piece, so that you can stand another.
+A third piece ends your turn at once. When a turn ends, its pieces are final.
 After the last turn, everyone secretly picks one domino, of any color.
   push I6 E     topples it toward that one end.
 A domino that's struck at one end falls toward its others. That takes 3 ticks

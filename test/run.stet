@@ -1,6 +1,7 @@
 // Plays the largest games through the built server, many at once and over real sockets. Each has
-// four players and fifty turns, and goes on until no piece fits on the map. Before them, a stranger
-// sends a waiting host more news than a socket holds, and so does a player who keeps returning.
+// four players and fifty turns, and goes on until no piece fits on the map, with three undos in
+// each full turn. Before them, a stranger sends a waiting host more news than a socket holds, and
+// so does a player who keeps returning.
 //
 // PROGRAM is the server's path, and PORT is a free port.
 import exec
@@ -109,10 +110,11 @@ fn play_game(port: net.Port, seed: Seed) {
     for seat in 0..player_count {
       prompt = "Turn {turn} of {turn_count}: {field.Color.all[seat].name} may stand 3"
       for edit player in players { _ = read_through(edit player, prompt) }
-      for _ in 0..3 {
+      for undo_count in [1, 2, 0] {
         move = moves.pop() else "pass"
         send(edit players[seat], move)
         if move == "pass" { break }
+        for _ in 0..undo_count { send(edit players[seat], "undo\n{move}") }
       }
     }
   }
