@@ -82,10 +82,12 @@ These two groups stop at the falls, the awards and the list of winners. Putting 
 
 **A game**
 - Only the color whose turn it is can build or pass, and it can stand just the pieces that fit. A piece stands where it was put, and a new domino is that color's and touches the field. A refused move changes nothing.
-- No domino is removed, changes hands or loses an end, whoever moves, leaves or runs out of time.
+- Apart from `undo`, no domino is removed, changes hands or loses an end, whoever moves, leaves or runs out of time. `undo` never removes another player's domino, or a piece from a turn that has ended.
+- A player can `undo` just when it's their turn, a piece of that turn still stands, and they've taken back fewer than three in it. It takes the latest such piece, and leaves the field exactly as it was before. So that piece plays no part in the collapse.
+- Whatever is taken back, a turn adds at most three pieces to the field.
 - Turns go in order among the seated players who haven't lapsed, and end with a third piece, a pass, leaving or running out of time. A game never goes back, so each wait that runs out brings its end nearer.
 - When it's time to push, each player can push once, at any end of any domino. Nothing in the game changes or drops that push. The game ends when all the seated players who haven't lapsed have chosen, and no sooner unless the time runs out.
-- Being cut off or returning changes nobody's turn, pieces or push. When time runs out, a player lapses just if it was their turn and they're away.
+- Being cut off or returning changes nobody's turn, pieces, undos or push. When time runs out, a player lapses just if it was their turn and they're away.
 
 **The secret**
 - A game gives out its pushes only once it's over. Until then, the news of a move, a refusal, the map, the status, the welcome back and the game's summary are the same whichever pushes were chosen.
@@ -93,8 +95,8 @@ These two groups stop at the falls, the awards and the list of winners. Putting 
 This covers the events and reports that src/secrecy.stet lists. It doesn't cover anything that the lobby or a connection adds to them, or how long a reply takes, which varies by a few microseconds with the cell that's named.
 
 **The lobby**
-- A client's move is made for the color of its seat, and changes no other game. Nothing that the lobby does takes a domino out of a game that's still going, or closes a game that still has two players who haven't lapsed before it's time to push.
-- Each turn has one clock, and the pushes share one. It's set to the move time as that stage begins, and nothing restarts or stops it, not even going and returning. Only the check of the clocks can time a player out, and it leaves a game alone until its time is up.
+- A client's move is made for the color of its seat, and changes no other game. Only `undo` takes a domino out of a game that's still going, and never one from a turn that has ended. Nothing that the lobby does closes a game that still has two players who haven't lapsed before it's time to push.
+- Each turn has one clock, and the pushes share one. It's set to the move time as that stage begins, and nothing restarts or stops it, not even going and returning, or `undo`. Only the check of the clocks can time a player out, and it leaves a game alone until its time is up.
 - `rejoin` only seats a client that gives the key that's held for that seat, and a refused one changes nothing. That keys are fresh, and are voided when they should be, is only tested.
 - Taking or giving up a seat in a game that still needs players afterward leaves everyone else's seat alone, and its news never counts anyone else as too far behind. Nor does the news that a player is cut off or back. That their connections then stay open is only tested.
 
@@ -103,7 +105,8 @@ These would also hold of a lobby that refused every move or key, or never looked
 ## What's only tested
 
 - The exact times of falls, which the proofs take from the code. A separate model checks them, along with each player's total, on 200 random fields.
-- The path from a client's line to the text that's sent: reading commands, seating clients, acting on a deadline or a dropped connection, and reporting the collapse and the winners. A referee that's written from the rules predicts all that the players are told in 75 random games for two to four, apart from the opening and the wording of refusals. In 45 of them, players may drop, lapse, return and take over their seats. It borrows the real code that makes and draws the map, and that fits pieces.
+- The path from a client's line to the text that's sent: reading commands, seating clients, acting on a deadline or a dropped connection, and reporting the collapse and the winners. A referee that's written from the rules predicts all that the players are told in 105 random games for two to four, apart from the opening and the wording of refusals. In 60 of them, players may drop, lapse, return and take over their seats, and in 30 they take pieces back. It borrows the real code that makes and draws the map, and that fits pieces.
+- Which error a refused `undo` gets, and that nobody else hears of it.
 - That the whole server sends the others the same text whatever a player has pushed, for 18 pushes in a game for four.
 - The rest of making maps, and drawing them. Every cell of 20 random maps is looked up by its name, and checked against the legends, including whose domino has each end.
 - That a host keeps their connection however late they read of others joining and leaving, misses nothing else, and ends with the true count. A client that piles up replies to its own commands is still disconnected.

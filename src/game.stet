@@ -50,7 +50,30 @@ pub type Game {
   claim every pub method except [stand, undo] { identical(@field, old @field) }
   claim every pub method { @setup == old @setup and identical(@desert, old @desert) }
 
+  // Not even `undo` touches a turn that has ended.
+  claim every pub method { keeps_final_pieces(old self, self) }
+  claim every pub method {
+    identical(final_field(self), if @stage == old @stage { final_field(old self) } else { @field })
+  }
+
+  // A turn has three pieces and three undos. The field has changed by just the pieces that count.
+  claim if @stage is :building(_, color) {
+    @pieces_left >= 1
+      and @placements.size + @pieces_left == 3
+      and 0 <= @undos_left <= 3
+      and is_built_by(self, color)
+  } else {
+    @placements.is_empty()
+  }
+  claim every pub method except [undo] {
+    if @stage == old @stage { @undos_left == old @undos_left }
+  }
+  claim every pub method except [stand, undo] {
+    if @stage == old @stage { identical(@placements, old @placements) }
+  }
+
   // A push is at the end of a domino, and once it's chosen, nothing changes or drops it.
+  claim if @stage is :gathering | :building(_, _) { @pushes.is_empty() }
   claim every _, push in @pushes { @field.has_end(push.spot, push.toward) }
   claim every pub method {
     every color, push in old @pushes { @pushes.get(color) == push }
@@ -85,8 +108,29 @@ spec fn progress(game: Game) -> Int {
 spec fn place(turn: Int, color: Color) -> Int { 4 * turn + Int(color) }
 
 // The field as this turn began, which has just the pieces that are final.
-pub spec fn final_field(game: Game) -> Field {
+spec fn final_field(game: Game) -> Field {
   if game.placements.is_empty() { game.field } else { game.placements[0].field_before }
+}
+
+pub spec fn keeps_final_pieces(before: Game, after: Game) -> Bool {
+  opaque
+  field.keeps_dominoes(final_field(before), final_field(after))
+}
+
+// Each of this turn's pieces was stood by this color, on the field that the one before it left.
+spec fn is_built_by(game: Game, color: Color) -> Bool {
+  match game.placements {
+    [] => true
+    [only] => leads_to(only, color, game.field)
+    [first, second] =>
+      leads_to(first, color, second.field_before) and leads_to(second, color, game.field)
+    else => false
+  }
+}
+
+spec fn leads_to(placement: Placement, color: Color, after: Field) -> Bool {
+  field.is_stood(placement.field_before, after, color, placement.cell, placement.piece)
+    and field.keeps_dominoes(placement.field_before, after)
 }
 
 pub spec fn is_active(game: Game, color: Color) -> Bool {
@@ -100,7 +144,7 @@ spec fn have_all_chosen(game: Game) -> Bool {
 // The first active player after this place has a whole turn. If there's none, it's time to push.
 spec fn has_moved_on(game: Game, from: Int) -> Bool {
   is_ready = match game.stage {
-    :building(_, color) => is_active(game, color) and game.pieces_left == 3
+    :building(_, color) => is_active(game, color) and game.pieces_left == 3 and game.undos_left == 3
     :pushing => true
     :gathering | :over => false
   }
@@ -152,6 +196,10 @@ pub fn Game.leave(edit self, color: Color) {
   // Nobody else loses a seat.
   claim every each: Color {
     @seated.has(each) == (each != color and (old @seated).has(each))
+  }
+
+  claim every each: Color {
+    is_active(self, each) == (each != color and is_active(old self, each))
   }
 
   @seated.swap_remove(color)
@@ -235,15 +283,48 @@ pub fn Game.stand(edit self, color: Color, cell: Cell, piece: Piece) {
   }
 
   turn = @turn_of(color)
-  placement = Placement { cell, piece, field_before: @field }
-  @field.stand(@desert, color, cell, piece)
-  @placements.push(placement)
-  @pieces_left -= 1
-  if @pieces_left == 0 { @begin_turn(turn, Int(color) + 1) }
+  var extended = copy @field
+  extended.stand(@desert, color, cell, piece)
+  if @pieces_left == 1 {
+    @begin_turn(turn, Int(color) + 1)
+    @field = extended
+  } else {
+    @placements.push(Placement { cell, piece, field_before: replace(edit @field, extended) })
+    @pieces_left -= 1
+  }
 }
 
 // Takes back the latest piece of this turn that still stands, and returns it.
 pub fn Game.undo(edit self, color: Color) -> (Cell, Piece) fails Refusal {
+  // In their turn, a player can take back what they've stood in it, three times.
+  claim succeeds
+    == (old @stage is :building(_, builder)
+      and builder == color
+      and old @pieces_left < 3
+      and old @undos_left > 0)
+  claim if fails { identical(self, old self) }
+  claim @stage == old @stage
+  claim if succeeds {
+    @pieces_left == old @pieces_left + 1 and @undos_left == old @undos_left - 1
+  }
+
+  // It's the latest piece that goes, and the earlier ones can go next.
+  claim if succeeds {
+    identical(
+      old @placements,
+      @placements + [Placement { cell: result.0, piece: result.1, field_before: @field }],
+    )
+  }
+
+  // The field loses just the piece that's named, and no other player loses a domino.
+  claim if succeeds {
+    field.is_stood(@field, old @field, color, result.0, result.1)
+  }
+
+  claim every spot, was in (old @field).dominoes {
+    was.owner == color or (@field.dominoes.get(spot) is some(now) and now.owner == was.owner)
+  }
+
   _ = @turn_of(color)
   if @placements.is_empty() { fail Refusal.nothing_to_undo }
   if @undos_left == 0 { fail Refusal.no_undos_left }
@@ -253,6 +334,25 @@ pub fn Game.undo(edit self, color: Color) -> (Cell, Piece) fails Refusal {
   @pieces_left += 1
   @undos_left -= 1
   (cell, piece)
+}
+
+// A piece that's taken back leaves nothing behind but a spent undo, so it can't affect the
+// collapse, and the next undo finds the piece before it. This never runs.
+pub fn undo_leaves_no_trace(
+  edit game: Game,
+  color: Color,
+  cell: Cell,
+  piece: Piece,
+) -> ProofOnly<Bool> fails nothing {
+  proved require game.pieces_left > 1, game.undos_left > 0
+  claim result
+
+  before = copy game
+  game.stand(color, cell, piece) catch _ { return proof_only(true) }
+  taken = game.undo(color) catch _ { return proof_only(false) }
+  proof_only(
+    taken == (cell, piece) and identical(game, Game { ..before, undos_left: before.undos_left - 1 })
+  )
 }
 
 // Ends the player's turn early.
@@ -274,7 +374,7 @@ fn Game.turn_of(self, color: Color) -> Int fails Refusal {
 // Gives the move to the first active player from this seat on, or else to the first in the next
 // turn. After the last turn, it's time to push.
 fn Game.begin_turn(edit self, turn: Int, first_seat: Int) {
-  proved require 1 <= turn <= @setup.turns
+  proved require 1 <= turn <= @setup.turns, @pushes.is_empty()
 
   @pieces_left = pieces_per_turn
   @undos_left = undos_per_turn

@@ -75,7 +75,7 @@ pub type Lobby {
 spec fn is_fair_change(before: Lobby, after: Lobby) -> Bool {
   every id in 1..=before.last_game {
     if before.rooms.get(id) is some(was) and after.rooms.get(id) is some(now) {
-      field.keeps_dominoes(game.final_field(was.game), game.final_field(now.game))
+      game.keeps_final_pieces(was.game, now.game)
         and (now.game.stage != was.game.stage or now.deadline == was.deadline)
     }
   }
@@ -306,7 +306,9 @@ fn Lobby.vacate(edit self, edit tx: Tx, seat: Seat) {
   @detach(seat)
   edit room = @rooms.at_to_edit(seat.game)
   before = room.game.stage
+  spec active_count = Color.all.count(color => game.is_active(room.game, color))
   room.game.leave(seat.color)
+  prove if room.game.is_abandoned() { active_count <= 1 }
   room.keys.void(seat.color)
   @announce(edit tx, seat.game, before, "{seat.color.name} leaves.")
 }
@@ -318,7 +320,13 @@ pub fn Lobby.make_move(edit self, edit tx: Tx, client: ClientId, move: Move) {
     keeps_other_rooms(old self, self, seat.game)
   }
 
+  // Only `undo` takes a domino away, and it gains nobody time.
   claim if succeeds and move is not :undo { keeps_all_dominoes(old self, self) }
+  claim every id: GameId {
+    if move is :undo and (old @rooms).get(id) is some(was) and @rooms.get(id) is some(now) {
+      now.deadline == was.deadline
+    }
+  }
 
   seat = @seat_of(client)
   edit game = @rooms.at_to_edit(seat.game).game

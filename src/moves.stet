@@ -1,6 +1,6 @@
 // The moves that a seated player can make, and what the room is told of each.
 import ./field { Color, Piece }
-import ./game { Game }
+import ./game { Game, keeps_final_pieces }
 import ./grid { Cell, Side }
 import ./report
 
@@ -8,6 +8,13 @@ pub type Move = stand(Cell, Piece) | undo | pass | push(Cell, toward: Side)
 
 // Returns the news of the move, which all of the game's players are sent.
 pub fn make(edit game: Game, color: Color, move: Move) -> Text {
+  claim keeps_final_pieces(old game, game)
+  claim if move is :undo {
+    game.stage == old game.stage
+  } else {
+    field.keeps_dominoes(old game.field, game.field)
+  }
+
   match move {
     :stand(cell, piece) => {
       game.stand(color, cell, piece)
