@@ -81,26 +81,28 @@ If the game was scored without you, the same command shows its ending. The serve
 These two groups stop at the falls, the awards and the list of winners. Putting those together in the text that players read is only tested.
 
 **A game**
-- Only the color whose turn it is can build or pass, and it can stand just the pieces that fit. A piece stands where it was put, and a new domino is that color's and touches the field. A refused move changes nothing.
+- Only the color whose turn it is can build or pass, and it can stand any piece that fits, and no other. A piece stands where it was put, and a new domino is that color's and touches the field. A refused move changes nothing.
 - Apart from `undo`, no domino is removed, changes hands or loses an end, whoever moves, leaves or runs out of time. `undo` never removes another player's domino, or a piece from a turn that has ended.
-- A player can `undo` just when it's their turn, a piece of that turn still stands, and they've taken back fewer than three in it. It takes the latest such piece, and leaves the field exactly as it was before. So that piece plays no part in the collapse.
+- A player can `undo` when it's their turn, a piece of that turn still stands, and they've taken back fewer than three in it, and at no other time. It takes the latest such piece, and leaves the field exactly as it was before. So that piece plays no part in the collapse.
 - Whatever is taken back, a turn adds at most three pieces to the field.
-- Turns go in order among the seated players who haven't lapsed, and end with a third piece, a pass, leaving or running out of time. A game never goes back, so each wait that runs out brings its end nearer.
+- Turns go in order among the seated players who haven't lapsed, and end with a third piece, a pass, leaving or running out of time. A game never goes back, so each time a clock runs out, the end is nearer.
 - When it's time to push, each player can push once, at any end of any domino. Nothing in the game changes or drops that push. The game ends when all the seated players who haven't lapsed have chosen, and no sooner unless the time runs out.
-- Being cut off or returning changes nobody's turn, pieces, undos or push. When time runs out, a player lapses just if it was their turn and they're away.
+- Being cut off or returning changes nobody's turn, pieces, undos or push. When a turn's time runs out, its player lapses if they're away, and nobody else does. That nothing else makes a player lapse is only tested.
 
 **The secret**
 - A game gives out its pushes only once it's over. Until then, the news of a move, a refusal, the map, the status, the welcome back and the game's summary are the same whichever pushes were chosen.
 
 This covers the events and reports that src/secrecy.stet lists. It doesn't cover anything that the lobby or a connection adds to them, or how long a reply takes, which varies by a few microseconds with the cell that's named.
 
-**The lobby**
-- A client's move is made for the color of its seat, and changes no other game. Only `undo` takes a domino out of a game that's still going, and never one from a turn that has ended. Nothing that the lobby does closes a game that still has two players who haven't lapsed before it's time to push.
-- Each turn has one clock, and the pushes share one. It's set to the move time as that stage begins, and nothing restarts or stops it, not even going and returning, or `undo`. Only the check of the clocks can time a player out, and it leaves a game alone until its time is up.
-- `rejoin` only seats a client that gives the key that's held for that seat, and a refused one changes nothing. That keys are fresh, and are voided when they should be, is only tested.
-- Taking or giving up a seat in a game that still needs players afterward leaves everyone else's seat alone, and its news never counts anyone else as too far behind. Nor does the news that a player is cut off or back. That their connections then stay open is only tested.
+**The lobby**, which seats clients and runs the clocks
+- A move changes no game but the player's own. Only `undo` takes a domino out of a game that's still going, and never one from a turn that has ended.
+- Until it's time to push, a game is never closed while two of its players have neither left nor lapsed.
+- Each turn has one clock, and the pushes share one. It starts with the whole move time, and nothing restarts or stops it, not even going and returning, or `undo`. Nobody is timed out before their time is up.
+- `rejoin` only seats a client that gives that seat's key, and a refused one changes nothing. That keys are fresh, and are voided when they should be, is only tested.
+- Joining or leaving a game that hasn't begun costs nobody else their seat. For the join that begins the game, that's only tested.
+- Sending the news of those joins and leaves, or that a player is cut off or back, never itself marks another client as too far behind. That it doesn't count toward that limit later, and that their connections stay open, is only tested.
 
-These would also hold of a lobby that refused every move or key, or never looked at its clocks. That it does neither is only tested.
+The rules of a game are proved for whichever color a move is made for. That it's made for the player who typed it, and is the move that they typed, is only tested. So is that the lobby accepts good moves and keys, and acts when a clock runs out.
 
 ## What's only tested
 
