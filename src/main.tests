@@ -1726,3 +1726,55 @@ test "when two connections race to undo for one seat, the piece is taken back on
       == "red takes back the domino at I6.\nTurn 1 of 1: red may stand 3 pieces.\n"
   })
 }
+
+const too_many_games = "error: the server has too many games\n"
+
+test "at the limit on games, only a new one is refused, until one is scored" with scenarios {
+  with_options("--max-games 2", () => {
+    keys = begin_game()
+    for name in ["ann", "bo"] { close(name) }
+    _ = send("host", "new 3\n")
+    _ = receive("cy")
+    expect send("cy", "new 2\n") == too_many_games
+    expect send("cy", "new 9\n").starts_with("error: write \"new PLAYERS [TURNS [SEED]]\" to ")
+    expect send("host", "new 2\n") == "error: you're already in a game\n"
+    expect send("cy", "join 2\n").starts_with("You are blue.\n")
+
+    _ = send("ann", "rejoin 1 {keys.red}\npass\n")
+    _ = send("bo", "rejoin 1 {keys.blue}\npass\npush H6 E\n")
+    expect not send("ann", "push H6 E\n").contains("error")
+    expect send("di", "new 2\n").contains("red joins game 3: ")
+    ending = rejoin("ed", keys.red)
+    expect ending.starts_with("Game 1 is over.\nred pushes H6 E.\nblue pushes H6 E.\n")
+    expect ending.ends_with("Game over: nobody reached an oasis.\n")
+  })
+}
+
+test "a game with nobody connected counts toward the limit until it ends" with scenarios {
+  with_options("--max-games 1 --move-time 2s", () => {
+    _ = send("host", "new 2\nleave\n")
+    expect send("ann", "new 2 3 3\n").contains("red joins game 2: ")
+    _ = send("bo", "join 2\n")
+    for name in ["ann", "bo"] { close(name) }
+    wait(1s)
+    expect send("host", "new 2\n") == too_many_games
+    wait(8s)
+    expect send("host", "new 2\n").contains("red joins game 3: ")
+  })
+}
+
+test "the server doesn't start without room for a game" with scenarios {
+  scenarios.run(main, autostart: false, () => {
+    result = scenarios.run_command("--listen 127.0.0.1:8090 --max-games {each(0, -1)}")
+    expect result.exit_code == 2 and result.stderr.contains("has to be at least 1")
+  })
+}
+
+test "of three clients that race for the last game, one gets it" with scenarios {
+  with_options("--max-games 2", () => {
+    _ = send("ann", "new 2\n")
+    replies = simulate(only: [], () => tasks.map_index(3, i => send("racer-{i}", "new 2\n")))
+    expect replies.count(reply => reply.contains("red joins game 2: ")) == 1
+    expect replies.count(reply => reply.ends_with(too_many_games)) == 2
+  })
+}

@@ -1,7 +1,7 @@
 // Plays the largest games through the built server, many at once and over real sockets. Each has
 // four players and fifty turns, and goes on until no piece fits on the map, with three undos in
 // each full turn. Before them, a stranger sends a waiting host more news than a socket holds, and
-// so does a player who keeps returning.
+// so does a player who keeps returning. Another server is filled with empty games.
 //
 // PROGRAM is the server's path, and PORT is a free port.
 import exec
@@ -21,16 +21,24 @@ const player_count = 4
 const turn_count = 50
 
 fn main() {
-  program = Env.get("PROGRAM") else panic("PROGRAM isn't set")
   port = settings.port("PORT") else panic("PORT isn't set")
+  with_server(port, () => {
+    pester_a_host(port)
+    pester_a_player(port)
+    _ = tasks.map_index(game_count, seed => play_game(port, seed))
+  })
+
+  with_server(port, () => fill_with_empty_games(port))
+}
+
+fn with_server<E>(port: net.Port, act: fn() fails E) {
+  program = Env.get("PROGRAM") else panic("PROGRAM isn't set")
   command = exec.any_program(program, ["--listen", "127.0.0.1:{port}", "--tick", "1ms"])
   :started(server) = exec.start(command, exec.Start { output: :pipe, error: :inherit })
     else panic("the server didn't start")
   if Exec.stream(server, :output)?.next() is none { panic("the server didn't start") }
 
-  pester_a_host(port)
-  pester_a_player(port)
-  _ = tasks.map_index(game_count, seed => play_game(port, seed))
+  act()
 
   // On Windows, :term is a kill.
   stopped = exec.stop(server, :term, 10s)
@@ -74,6 +82,38 @@ fn pester_a_player(port: net.Port) {
   if not news.contains("red is back.\n") or not news.contains("red stands a domino at I6 EW.\n") {
     panic("blue missed the news")
   }
+}
+
+// Red is cut off while a stranger makes all the games that the default limit allows.
+fn fill_with_empty_games(port: net.Port) {
+  sockets = List.filled_by(3, _ => net.connect("127.0.0.1", port))
+  var red = listener.wrap_outgoing(sockets[0].id(), 60s)
+  var blue = listener.wrap_outgoing(sockets[1].id(), 60s)
+  var stranger = listener.wrap_outgoing(sockets[2].id(), 60s)
+  send(edit red, "new 2 1 3")
+  rejoin = read_rejoin_command(edit red)
+  send(edit blue, "join 1")
+  _ = read_through(edit blue, "Turn 1 ")
+  Net.close(sockets[0])
+
+  for id in 2..=10_000 {
+    send(edit stranger, "new 2 50 1")
+    _ = read_through(edit stranger, "red joins game {id}: ")
+    _ = visit(port, "join {id}", "Turn 1 ")
+    send(edit stranger, "leave")
+    _ = read_through(edit stranger, "You left the game.")
+  }
+
+  send(edit stranger, "new 2 50 1")
+  if stranger.read_line(256) != "error: the server has too many games".bytes {
+    panic("the server took too many games")
+  }
+
+  socket = net.connect("127.0.0.1", port)
+  var returned = listener.wrap_outgoing(socket.id(), 60s)
+  send(edit returned, "{rejoin}\ndomino I6 WE")
+  _ = read_through(edit returned, "Welcome back.")
+  _ = read_through(edit blue, "red stands a domino at I6 EW.")
 }
 
 fn read_rejoin_command(edit player: listener.Connection) -> Text {
