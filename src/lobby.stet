@@ -20,6 +20,7 @@ pub shared port Shared = SharedState<Lobby>
 
 pub type ClientId = Int
 pub type GameId = Int
+pub type GameLimit = Int where it >= 1, "has to be at least 1"
 
 data Seat { game: GameId, color: Color }
 data Client { outbox: Outbox = Outbox(), seat: Seat? = none }
@@ -41,12 +42,17 @@ pub table Mistake | message: Str {
 
 pub type Lobby {
   move_time: Duration,
+  max_games: GameLimit,
   clients: Table<ClientId, Client> = Table(),
   rooms: Table<GameId, Room> = Table(),
   archive: Archive = Archive(),
   last_client: ClientId = 0,
   last_game: GameId = 0,
 }
+  // The server never holds more games than its limit.
+  claim @rooms.size() <= @max_games
+  claim every method { @max_games == old @max_games }
+
   claim every method except [visit_tables, announce] {
     if succeeds {
       is_fair_change(old self, self) and closes_no_game_early(old self, self)
@@ -127,8 +133,8 @@ fn Lobby.visit_tables(edit self, edit visitor: Visitor) {
   @archive.visit_tables(edit visitor)
 }
 
-pub fn new(move_time: Duration) -> SharedState<Lobby> {
-  shared_state.new(Lobby { move_time }, Lobby.visit_tables)
+pub fn new(move_time: Duration, max_games: GameLimit) -> SharedState<Lobby> {
+  shared_state.new(Lobby { move_time, max_games }, Lobby.visit_tables)
 }
 
 pub fn Lobby.connect(edit self) -> ClientId {

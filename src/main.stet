@@ -6,7 +6,7 @@ import tasks
 import server/listener
 import ./game
 import ./keys
-import ./lobby { Shared }
+import ./lobby { GameLimit, Shared }
 import ./moves
 import ./talk
 
@@ -14,9 +14,10 @@ type MoveTime = Duration where it >= 1s, "has to be at least 1s"
 
 // Serves Dominoes Across the Dunes.
 data Options is cli.Cli {
-  listen: net.Address,       // where players connect
-  tick: Duration = 250ms,    // how long each tick of a collapse is shown
-  move_time: MoveTime = 5m,  // how long a player has for a turn, or to push
+  listen: net.Address,            // where players connect
+  tick: Duration = 250ms,         // how long each tick of a collapse is shown
+  move_time: MoveTime = 5m,       // how long a player has for a turn, or to push
+  max_games: GameLimit = 10_000,  // how many games the server holds at once
 }
 
 // Only the clock ends a wait, only leaving gives up a seat, and only a player's own move builds,
@@ -36,8 +37,8 @@ claim never uses lobby.Lobby.reseat except [lobby.Lobby.rejoin]
 
 // The exit code is 2 for a bad option, and 1 for any other failure.
 fn main() {
-  Options { listen: address, tick, move_time } = cli.read<Options>("dunes")
-  with Shared = lobby.new(move_time) {
+  Options { listen: address, tick, move_time, max_games } = cli.read<Options>("dunes")
+  with Shared = lobby.new(move_time, max_games) {
     has_listened = listener.serve(
       address.host,
       address.port,

@@ -1778,3 +1778,59 @@ test "of three clients that race for the last game, one gets it" with scenarios 
     expect replies.count(reply => reply.ends_with(too_many_games)) == 2
   })
 }
+
+// Ends a game for two that has begun, in one of the ways that need no clock.
+fn end_at_once(id: Int, edit rng: random.Rng) {
+  is_scored = rng.chance(0.5)
+  _ = send("host-{id}", if is_scored { "pass\n" } else { "quit\n" })
+  _ = send("guest-{id}", if is_scored { "pass\npush H6 E\n" } else { "leave\n" })
+  if is_scored { _ = send("host-{id}", "push H6 E\n") }
+}
+
+test "however games begin and end, a new one is refused just when the limit is reached"
+    with scenarios {
+  seed = each(0..8)
+  limit = 1 + seed % 4
+  with_options("--max-games {limit} --move-time 1h", () => {
+    var rng = random.new(seed), last_id = 0, refusal_count = 0
+    var waiting = List<Int>(), begun = List<Int>(), empty_count = 0
+    for _ in 0..80 {
+      match rng.below(10) {
+        0 if not waiting.is_empty() => {
+          host = "host-{waiting.remove(rng.below(waiting.size))}"
+          if rng.chance(0.5) { close(host) } else { _ = send(host, "leave\n") }
+        }
+        1 | 2 if not waiting.is_empty() => {
+          id = waiting.remove(rng.below(waiting.size))
+          expect send("guest-{id}", "join {id}\n").ends_with("red may stand 3 pieces.\n")
+          begun.push(id)
+        }
+        3 if not begun.is_empty() => end_at_once(begun.remove(rng.below(begun.size)), edit rng)
+        4 if not begun.is_empty() => {
+          id = begun.remove(rng.below(begun.size))
+          for name in ["host-{id}", "guest-{id}"] { close(name) }
+          empty_count += 1
+        }
+        5 if rng.chance(0.3) => {
+          wait(3h + 1m)  // Every game that has begun runs out of time.
+          close("host-{last_id + 1}")
+          begun.clear()
+          empty_count = 0
+        }
+        else => {
+          reply = send("host-{last_id + 1}", "new 2 1 3\n")
+          if waiting.size + begun.size + empty_count == limit {
+            expect reply.ends_with(too_many_games)
+            refusal_count += 1
+          } else {
+            last_id += 1
+            expect reply.contains("red joins game {last_id}: ")
+            waiting.push(last_id)
+          }
+        }
+      }
+    }
+
+    expect refusal_count > 0 and last_id > limit
+  })
+}
