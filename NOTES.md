@@ -18,6 +18,7 @@ None.
 12. However often another player goes and returns, they can't hold up my game for good, or cost me my seat or my connection.
 13. A piece that I took back plays no part in the collapse.
 14. Taking back gains nobody time, or more than three pieces from one turn.
+15. The server never holds more games than its limit, and reaching it costs nobody a seat, a connection or a move.
 
 ## Other rules that a player would notice
 The game's own rules are in src/rules.txt, which README.md links to.
@@ -47,7 +48,7 @@ The game's own rules are in src/rules.txt, which README.md links to.
 - Each turn has one clock, however many pieces are stood in it, and all the pushes share one. Nothing restarts a clock, and the server looks at them once a second.
 - A player whose time is up loses the rest of that turn, or their push, and keeps their seat. One who is away when the server finds that their time is up also lapses: until they return, their turns are skipped at once, and their push isn't awaited. Skipped turns stay lost. Returning ends the lapse, even if they're then cut off again.
 - A game ends unscored once everyone has left or lapsed, which voids its keys. But if the time to push runs out, or the last who's awaited leaves while an away player has chosen, it's scored, even with nobody connected.
-- There's no limit on games with nobody connected, since they end by themselves. The owner has settled this.
+- A game counts toward `--max-games` from its `new` until it's scored or ends unscored, even with nobody connected. One whose collapse is still being shown doesn't count. At the limit, a `new` that would have worked gets `error: the server has too many games`, and uses no game number. No game is ended to make room.
 - Players with equal water share the win. If no oasis is reached, nobody wins.
 - A command that's typed during a collapse runs after it. A shutdown plays the rest of a collapse at once, and loses the games that aren't over. It stops the clocks, and a player whom it cuts off doesn't count as leaving or as away.
 - Commands ignore case. A refused one gets a line that begins with `error:`, and the connection stays open. A line can have up to 256 bytes. A longer one is refused as too long, unless it's a `rejoin` whose key is too long, which is refused as any wrong key is.

@@ -7,7 +7,7 @@ Two to four players extend one branching field of dominoes across a seeded deser
     stet build
     tmp/main --listen 127.0.0.1:9000
 
-Players connect with any line-by-line client, such as `nc 127.0.0.1 9000`. The server holds many games at once, in memory. `--tick` sets the pace of a collapse (250ms), and `--move-time` is how long a player has for a turn or a push (5m).
+Players connect with any line-by-line client, such as `nc 127.0.0.1 9000`. The server holds many games at once, in memory. `--tick` sets the pace of a collapse (250ms), and `--move-time` is how long a player has for a turn or a push (5m). `--max-games` is how many games the server holds (10,000), whether they're waiting or have begun. At that limit it refuses `new`, and all else works as usual.
 
 ## Playing
 

@@ -38,6 +38,7 @@ pub table Mistake | message: Str {
   not_seated      | "you aren't in a game (try: games, join or new)"
   no_such_game    | "there's no such game"
   no_such_key     | "no seat has that key"
+  too_many_games  | "the server has too many games"
 }
 
 pub type Lobby {
@@ -209,6 +210,13 @@ pub fn Lobby.view(self, client: ClientId) -> Text fails Mistake {
 }
 
 pub fn Lobby.open(edit self, edit tx: Tx, client: ClientId, setup: Setup) {
+  // The limit only ever refuses a game. That changes nothing, and no game is ended to make room.
+  claim fails == ((old self).is_seated(client) or (old @rooms).size() == @max_games)
+  claim if fails { identical(self, old self) }
+  claim keeps_other_rooms(old self, self, old @last_game + 1)
+
+  if @is_seated(client) { fail Mistake.already_seated }
+  if @rooms.size() >= @max_games { fail Mistake.too_many_games }
   @last_game += 1
   @rooms.put(@last_game, Room { game: Game(setup) })
   @join(edit tx, client, @last_game)

@@ -1791,7 +1791,7 @@ test "however games begin and end, a new one is refused just when the limit is r
     with scenarios {
   seed = each(0..8)
   limit = 1 + seed % 4
-  with_options("--max-games {limit} --move-time 1h", () => {
+  with_options("--max-games {limit} --move-time 3m", () => {
     var rng = random.new(seed), last_id = 0, refusal_count = 0
     var waiting = List<Int>(), begun = List<Int>(), empty_count = 0
     for _ in 0..80 {
@@ -1812,8 +1812,8 @@ test "however games begin and end, a new one is refused just when the limit is r
           empty_count += 1
         }
         5 if rng.chance(0.3) => {
-          wait(3h + 1m)  // Every game that has begun runs out of time.
-          close("host-{last_id + 1}")
+          wait(9m + 5s)                         // Every game that has begun runs out of time.
+          _ = send("host-{last_id + 1}", "\n")  // The next host mustn't be dropped as silent.
           begun.clear()
           empty_count = 0
         }
