@@ -1834,3 +1834,57 @@ test "however games begin and end, a new one is refused just when the limit is r
     expect refusal_count > 0 and last_id > limit
   })
 }
+
+// Red is the socket that this returns, and has read all that has come.
+fn host_a_game(others: [Text]) -> net.Conn {
+  red = connect_and_send("new {others.size + 1} 1 3\n")
+  keys = others.map(name => key_in(send(name, "join 1\n")))
+
+  // In a game for two, that's how Red hears of someone coming and going.
+  if others is [blue] {
+    close(blue)
+    _ = rejoin(blue, keys[0])
+  }
+
+  for name in others { _ = receive(name) }
+  _ = read_all(red)
+  red
+}
+
+fn send_and_close(socket: net.Conn, text: Str) {
+  socket.add(text)
+  Net.close(socket)
+  wait(1s)
+}
+
+test "the pieces and the quit that a player sends as they close all run, and no more"
+    with scenarios {
+  others = four_players[1..each(2, 3, 4)]
+  with_server(() => {
+    send_and_close(host_a_game(others), "domino I6 WE\ndomino J6 WN\ndomino J5 SE\nquit\nnew 2\n")
+    for name in others {
+      news = receive(name)
+      expect news.count("red stands a domino") == 3 and not news.contains("cut off")
+      expect news.ends_with("\nred leaves.\nTurn 1 of 1: blue may stand 3 pieces.\n")
+    }
+
+    expect send("ed", "new 2\n").contains("red joins game 2: ")
+  })
+}
+
+test "a push that's sent as a player closes counts, and an unfinished line doesn't" with scenarios {
+  with_server(() => {
+    red = host_a_game(["bo", "cy"])
+    red.add("pass\n")
+    _ = read_all(red)
+    for name in ["bo", "cy"] { _ = send(name, "pass\n") }
+    _ = receive("bo")
+    _ = read_all(red)
+
+    send_and_close(red, "map\nmap\nmap\npush H6 E\nleave")
+    status = "Time to push, in secret. Waiting for blue, green.\n"
+    for name in ["bo", "cy"] {
+      expect receive(name) == "red has chosen a push.\n{status}red is cut off.\n{status}"
+    }
+  })
+}

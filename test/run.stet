@@ -1,7 +1,8 @@
 // Plays the largest games through the built server, many at once and over real sockets. Each has
 // four players and fifty turns, and goes on until no piece fits on the map, with three undos in
 // each full turn. Before them, a stranger sends a waiting host more news than a socket holds, and
-// so does a player who keeps returning. Another server is filled with empty games.
+// so does a player who keeps returning. Others close as they send their last lines. A second server
+// is filled with empty games.
 //
 // PROGRAM is the server's path, and PORT is a free port.
 import exec
@@ -25,6 +26,7 @@ fn main() {
   with_server(port, () => {
     pester_a_host(port)
     pester_a_player(port)
+    for round in 0..30 { close_at_once(port, 3 + round, map_count: 10 * round) }
     _ = tasks.map_index(game_count, seed => play_game(port, seed))
   })
 
@@ -81,6 +83,26 @@ fn pester_a_player(port: net.Port) {
   news = read_through(edit blue, "Turn 1 of 1: red may stand 2 pieces.")
   if not news.contains("red is back.\n") or not news.contains("red stands a domino at I6 EW.\n") {
     panic("blue missed the news")
+  }
+}
+
+// In a game for three, Red sends a whole turn and `quit`, and closes without reading the replies.
+fn close_at_once(port: net.Port, id: Int, map_count: Int) {
+  sockets = List.filled_by(3, _ => net.connect("127.0.0.1", port))
+  var players = sockets.map(socket => listener.wrap_outgoing(socket.id(), 60s))
+  for seat, line in ["new 3 1 3", "join {id}", "join {id}"] {
+    send(edit players[seat], line)
+    _ = read_through(edit players[seat], "You are ")
+  }
+
+  // A close with news unread is a reset.
+  if id % 2 == 0 { _ = read_through(edit players[0], "Turn 1 ") }
+  send(edit players[0], "{"map\n".repeat(map_count)}domino I6 WE\ndomino J6 WN\ndomino J5 SE\nquit")
+  Net.close(sockets[0])
+
+  news = read_through(edit players[1], "red is cut off.", or_prefix: "red leaves.")
+  if news.count("red stands") != 3 or not news.ends_with("red leaves.\n") {
+    panic("red's last lines were lost")
   }
 }
 
@@ -212,13 +234,13 @@ fn send(edit player: listener.Connection, line: Str) {
   player.flush()
 }
 
-// Returns the lines up to and including the first that starts with `prefix`.
-fn read_through(edit player: listener.Connection, prefix: Str) -> Text {
+// Returns the lines up to and including the first that starts with either prefix.
+fn read_through(edit player: listener.Connection, prefix: Str, or_prefix: Str? = none) -> Text {
   var text = ""
   loop {
     line = player.read_line(1 << 16).utf8_lossy()
     if line.starts_with("error") { panic("the server refused a move") }
     text.add("{line}\n")
-    if line.starts_with(prefix) { return text }
+    if line.starts_with(prefix) or line.starts_with(or_prefix else prefix) { return text }
   }
 }
