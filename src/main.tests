@@ -1888,3 +1888,69 @@ test "a push that's sent as a player closes counts, and an unfinished line doesn
     }
   })
 }
+
+// Red's lines in game 1, while game 2 waits for players. The last is sent with no newline.
+fn draw_lines(edit rng: random.Rng) -> List<Text> {
+  moves = ["domino I6 WE", "undo", "domino I6 WE", "domino J6 WN", "pass", "push H6 E", "leave"]
+  var lines = List<Text>()
+  for move in moves[..] + ["join 2", "leave", "new 2", "quit"] {
+    match rng.below(12) {
+      0 => lines.append(List.filled(rng.below(60), "rules"))
+      1 => lines.push("x".repeat(rng.below(5000)))
+      2 => lines.append(["", "dance", "map"])
+      3 if rng.chance(0.3) => lines.push("quit")
+      else => {}
+    }
+
+    lines.push(move)
+  }
+
+  copy lines[..rng.between(2, lines.size)]
+}
+
+// Returns all that the others hear of Red's lines, and the number of the next game. Red either
+// reads each reply before the next line, or sends them all and closes.
+fn heard_of_last_lines(seed: Int, is_hasty: Bool) -> List<Text> {
+  var rng = random.new(seed), heard = List<Text>()
+  lines = draw_lines(edit rng)
+  with_server(() => {
+    // Red has heard of nobody coming and going, of one player, or of more than a socket holds.
+    red = connect_and_send(if seed % 3 == 0 { "new 2 1 3\n" } else { "new 3 1 3\n" })
+    _ = send("onlooker", "new 3 1 3\n")
+    if seed % 3 == 2 { come_and_go(8) }
+    _ = send("bo", "join 1\n")
+    _ = send("cy", "join 1\nleave\n")
+    _ = receive("bo")
+
+    // Red's push may be the last, and then the lines after it wait for the collapse.
+    if rng.chance(0.5) {
+      red.add("pass\n")
+      _ = read_all(red)
+      _ = send("bo", "pass\npush H6 E\n")
+    }
+
+    if not is_hasty or rng.chance(0.5) { _ = read_all(red) }
+    if is_hasty {
+      send_and_close(red, lines.join("\n"))
+    } else {
+      for line in lines[..lines.size - 1] {
+        _ = Net.write(red, "{line}\n")
+        _ = read_all(red)
+      }
+
+      Net.close(red)
+    }
+
+    wait(5s)
+    next_game = send("ed", "new 2 1 3\n").cut_text("red joins").1 else panic("no game")
+    heard = [catch_up("bo"), catch_up("onlooker"), copy next_game]
+  })
+
+  heard
+}
+
+test "whatever a player sends as they close, it's as if they had read each reply" with scenarios {
+  set_time_limit(120s)
+  seed = each(0..30)
+  expect heard_of_last_lines(seed, is_hasty: true) == heard_of_last_lines(seed, is_hasty: false)
+}
