@@ -19,6 +19,7 @@ None.
 13. A piece that I took back plays no part in the collapse.
 14. Taking back gains nobody time, or more than three pieces from one turn.
 15. The server never holds more games than its limit, and reaching it costs nobody a seat, a connection or a move.
+16. Nobody's coming and going loses a line of mine.
 
 ## Other rules that a player would notice
 The game's own rules are in src/rules.txt, which README.md links to.
@@ -51,6 +52,7 @@ The game's own rules are in src/rules.txt, which README.md links to.
 - A game counts toward `--max-games` from its `new` until it's scored or ends unscored, even with nobody connected. One whose collapse is still being shown doesn't count. At the limit, a `new` that would have worked gets `error: the server has too many games`, and uses no game number. No game is ended to make room.
 - Players with equal water share the win. If no oasis is reached, nobody wins.
 - A command that's typed during a collapse runs after it. A shutdown plays the rest of a collapse at once, and loses the games that aren't over. It stops the clocks, and a player whom it cuts off doesn't count as leaving or as away.
+- Every whole line that arrives before a client closes runs, in order, even if its reply can't be delivered. Only then is the player cut off. Nothing runs after `quit`, nor does a last line with no newline.
 - Commands ignore case. A refused one gets a line that begins with `error:`, and the connection stays open. A line can have up to 256 bytes. A longer one is refused as too long, unless it's a `rejoin` whose key is too long, which is refused as any wrong key is.
 - `games` lists the newest 50 games that need players. If there are more, it ends with a line such as `Older games not shown: 3.` Anyone who can connect may join a game by its number, listed or not.
 - A client is disconnected after 30 minutes outside a game without sending a line. Time in a seat, or watching a collapse, doesn't count.

@@ -65,6 +65,8 @@ Your clock runs while you're away. If it runs out, you lapse: until you return, 
 
 If the game was scored without you, the same command shows its ending. The server keeps the last 100, until it shuts down. `leave` and `quit` give up your seat and its key, and so does disconnecting before the game begins.
 
+You can close without waiting for replies: every whole line that has arrived runs first. **A reset can still lose lines.** Your system sends one if you close with output unread, or if output reaches it after you've closed, and it then drops any lines that it hasn't delivered. A server on Linux runs all that had arrived, but other systems may discard what the server hadn't yet read. To be sure of a move, wait for its reply.
+
 ## What's proved
 
 **The collapse**

@@ -157,9 +157,7 @@ pub fn Lobby.disconnect(edit self, edit tx: Tx, client: ClientId) {
   @clients.remove(client)
 }
 
-pub fn Lobby.has_output(self, client: ClientId) -> Bool {
-  not @clients.at(client).outbox.is_empty()
-}
+pub fn Lobby.outbox(self, client: ClientId) -> read Outbox { @clients.at(client).outbox }
 
 pub fn Lobby.take_output(edit self, client: ClientId) -> Outbox {
   replace(edit @clients.at_to_edit(client).outbox, Outbox())
@@ -180,9 +178,6 @@ pub fn Lobby.quit(edit self, edit tx: Tx, client: ClientId) {
   if @clients.at(client).seat is some(seat) { @vacate(edit tx, seat) }
   @clients.at_to_edit(client).outbox.end_with("Goodbye.")
 }
-
-// Returns whether the client has quit or fallen too far behind, since its output was last taken.
-pub fn Lobby.is_dismissed(self, client: ClientId) -> Bool { @clients.at(client).outbox.is_last }
 
 fn Lobby.tell_room(edit self, edit tx: Tx, id: GameId, lines: Str, pause_ticks: Int = 0) {
   for member in @rooms.at(id).members.values() { @tell(edit tx, member, lines, pause_ticks) }

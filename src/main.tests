@@ -1914,10 +1914,9 @@ fn heard_of_last_lines(seed: Int, is_hasty: Bool) -> List<Text> {
   var rng = random.new(seed), heard = List<Text>()
   lines = draw_lines(edit rng)
   with_server(() => {
-    // Red has heard of nobody coming and going, of one player, or of more than a socket holds.
-    red = connect_and_send(if seed % 3 == 0 { "new 2 1 3\n" } else { "new 3 1 3\n" })
+    // Only in a game for three has Red heard of someone coming and going.
+    red = connect_and_send("new {2 + seed % 2} 1 3\n")
     _ = send("onlooker", "new 3 1 3\n")
-    if seed % 3 == 2 { come_and_go(8) }
     _ = send("bo", "join 1\n")
     _ = send("cy", "join 1\nleave\n")
     _ = receive("bo")
@@ -1929,7 +1928,9 @@ fn heard_of_last_lines(seed: Int, is_hasty: Bool) -> List<Text> {
       _ = send("bo", "pass\npush H6 E\n")
     }
 
-    if not is_hasty or rng.chance(0.5) { _ = read_all(red) }
+    // A close with news unread is a reset, and this network then discards Red's lines before the
+    // server can see them. Linux keeps them, so test/run.stet tries that.
+    _ = read_all(red)
     if is_hasty {
       send_and_close(red, lines.join("\n"))
     } else {

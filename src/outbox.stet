@@ -19,6 +19,14 @@ pub fn Outbox.new() -> Outbox { Outbox {} }
 
 pub fn Outbox.is_empty(self) -> Bool { @messages.is_empty() }
 
+// Returns whether another of the client's lines may run before these messages are sent. No reply is
+// as long as the room that this leaves.
+pub fn Outbox.can_wait(self) -> Bool {
+  not @is_last
+    and @messages.all(message => message.pause_ticks == 0)
+    and @byte_count < max_unsent_bytes / 2
+}
+
 // Adds one or more lines. The last has no newline of its own.
 pub fn Outbox.add(edit self, lines: Str, pause_ticks: Int = 0) {
   if @byte_count + lines.size > max_unsent_bytes { @end_with("error: you fell too far behind") }

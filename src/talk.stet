@@ -17,7 +17,6 @@ const greeting = "Welcome to Dominoes Across the Dunes. Try: rules, help, games 
 
 pub const options: listener.Options = listener.Options {
   idle_timeout: forever,  // It would count the time in a seat too, so next_line has its own.
-  write_timeout,
   shutdown_timeout: 4s,
   files_per_connection: 0,
   memory_per_connection: 128 << 10,
@@ -46,7 +45,7 @@ fn is_seated(client: ClientId) -> Bool {
 }
 
 fn is_dismissed(client: ClientId) -> Bool {
-  shared_state.read(Shared, state => state.is_dismissed(client))
+  shared_state.read(Shared, state => state.outbox(client).is_last)
 }
 
 pub fn handle_connection(edit connection: listener.Connection, tick: Duration) {
@@ -55,46 +54,50 @@ pub fn handle_connection(edit connection: listener.Connection, tick: Duration) {
   loop {
     outbox = shared_state.change(Shared, (state, _) => state.take_output(session.client))
     for message in outbox.messages {
-      pause(edit connection, tick, message.pause_ticks)
+      pause(tick, message.pause_ticks)
       if message.is_skippable { session.has_heard_of_others = true }
-      if session.has_heard_of_others and not outbox.is_last {
-        send_patiently(edit connection, edit session, message.text)
-      } else {
-        connection.send(message.text)
-      }
+      is_patient = session.has_heard_of_others and not outbox.is_last
+      send(edit connection, edit session, message.text, is_patient)
     }
 
     if outbox.is_last { return }
-    run_next_line(edit connection, edit session)
+    _ = run_next_line(edit connection, edit session, may_wait: true)
+
+    // Lines that arrived together have their replies sent together.
+    while shared_state.read(Shared, state => state.outbox(session.client).can_wait()) {
+      if not run_arrived_line(edit connection, edit session) { break }
+    }
   }
 }
 
 // No line is read during a pause, so a command that's typed during a collapse runs after it.
-fn pause(edit connection: listener.Connection, tick: Duration, tick_count: Int) {
+fn pause(tick: Duration, tick_count: Int) {
   if tick_count == 0 { return }
-  connection.flush()
 
   // A shutdown ends this pause, and all later ones.
   _ = tasks.limit_waits(tick * tick_count, () => Signal.wait_for_term())
 }
 
-// `connection.send` gives up on a socket that stays full, but news of others may be what filled
-// this one. So this runs the client's commands meanwhile, and lets the outbox judge what piles up.
-fn send_patiently(edit connection: listener.Connection, edit session: Session, text: Str) {
+// Drops the text if the client has closed, since its last lines still have to run. The connection
+// ends when a read finds no more of them. After a failed `connection.send`, none could be read.
+//
+// News of others may be what filled the socket. So if `is_patient`, this runs the client's commands
+// meanwhile, and lets the outbox judge what piles up.
+fn send(edit connection: listener.Connection, edit session: Session, text: Str, is_patient: Bool) {
+  // This takes in what has arrived. Writing to a client who has closed brings a reset, and some
+  // systems then discard what hasn't been read.
+  _ = connection.wait_for(output_added, 0s, () => false) catch _ { :peer_closed }
   connection.send("")  // From here to the next read, a shutdown waits for this connection.
-  connection.flush()
 
   var rest = text.bytes, silence = 0s
   loop {
     (outcome, sent) = net.write_counted(connection.socket, rest, write_timeout)
-    if outcome is :sent { return }
-    if outcome is not :timed_out { fail listener.EndReason.aborted }
+    if outcome is :sent | :closed { return }
+    if outcome is not :timed_out or not is_patient { fail listener.EndReason.aborted }
     rest = rest[sent..]
 
     silence = if is_seated(session.client) { 0s } else { silence + write_timeout }
-    _ = connection.wait_for(output_added, 0s, () => false)  // This takes in what has arrived.
-    while connection.buffered().has('\n') and not is_dismissed(session.client) {
-      run_next_line(edit connection, edit session)
+    while not is_dismissed(session.client) and run_arrived_line(edit connection, edit session) {
       silence = 0s
     }
 
@@ -104,19 +107,35 @@ fn send_patiently(edit connection: listener.Connection, edit session: Session, t
   }
 }
 
-// Returns early if the client has to be sent something first.
-fn run_next_line(edit connection: listener.Connection, edit session: Session) {
+// Returns false if no line has arrived. If none ever will, the next read that waits fails again,
+// once the replies have been sent.
+fn run_arrived_line(edit connection: listener.Connection, edit session: Session) -> Bool {
+  run_next_line(edit connection, edit session, may_wait: false) catch _ { false }
+}
+
+// Returns false if it read nothing.
+fn run_next_line(
+  edit connection: listener.Connection,
+  edit session: Session,
+  may_wait: Bool,
+) -> Bool {
   // A long line is dropped as it arrives. `skip_line` would hold up news until it ended.
-  input = next_line(edit connection, session.client) catch :too_long {
+  input = next_line(edit connection, session.client, may_wait) catch :too_long {
     if session.long_line is none {
       session.long_line = connection.buffered()[..max_line_size].utf8_lossy()
     }
 
     connection.skip(connection.buffered().find_or_end('\n'))
-    return
+    return true
   }
 
-  var line = input else return
+  line = input else return false
+  run_line(edit session, line)
+  true
+}
+
+fn run_line(edit session: Session, take input: Text) {
+  var line = input
   if session.long_line.take() is some(start) {
     // A wrong key of any length gets the same refusal.
     if not command.has_long_key(start) {
@@ -161,8 +180,8 @@ fn obey(client: ClientId, line: Str) {
   })
 }
 
-// Returns none if the client has to be sent something first.
-fn next_line(edit connection: listener.Connection, client: ClientId) -> Text? {
+// Returns none if no line has arrived, and the client has to be sent something or it mayn't wait.
+fn next_line(edit connection: listener.Connection, client: ClientId, may_wait: Bool) -> Text? {
   // A player may wait a long time for the others. TCP keepalive drops one whose link has died.
   patience = if is_seated(client) { forever } else { lobby_idle_timeout }
 
@@ -172,7 +191,7 @@ fn next_line(edit connection: listener.Connection, client: ClientId) -> Text? {
     () => connection.read_line_or(
       max_line_size,
       output_added.derive(client),
-      () => shared_state.read(Shared, state => state.has_output(client)),
+      () => not may_wait or shared_state.read(Shared, state => not state.outbox(client).is_empty()),
     ),
   )
 
