@@ -1955,3 +1955,66 @@ test "whatever a player sends as they close, it's as if they had read each reply
   seed = each(0..30)
   expect heard_of_last_lines(seed, is_hasty: true) == heard_of_last_lines(seed, is_hasty: false)
 }
+
+// Blue reads this many bytes in each quarter of a second, in which Red returns this many times.
+data Pace { byte_count: Int, return_count: Int }
+data SlowGame { blue: net.Conn, red_key: Text, pace: Pace, heard: List<u8> = [] }
+
+// It's Blue's turn, and Red is away.
+fn begin_slow_game(pace: Pace) -> SlowGame {
+  red_key = key_in(send("ann", "new 2 1 3\n"))
+  blue = connect_and_send("join 1\n")
+  _ = send("ann", "pass\n")
+  close("ann")
+  SlowGame { blue, red_key, pace }
+}
+
+fn SlowGame.go_on(edit self, time: Duration) {
+  start = Clock.monotonic()
+  for quarter in 1..=time.ms() / 250 {
+    return_and_drop(@red_key, @pace.return_count)
+    if @pace.byte_count > 0 { _ = Net.read_some(@blue, edit @heard, @pace.byte_count) }
+    _ = tasks.sleep(start + 250ms * quarter - Clock.monotonic())
+  }
+}
+
+// Returns what Red sees on returning, without the time that's left.
+fn SlowGame.red_view(self) -> Text {
+  view = rejoin("ann", @red_key)
+  close("ann")
+  copy view.cut_text("You have ").0
+}
+
+// Returns all that Blue has been sent, apart from its key and the news of Red's returns.
+fn SlowGame.read_the_rest(self) -> List<Text> {
+  heard = @heard.utf8_lossy() + (read_all(@blue) else panic("blue was disconnected"))
+  without_returns(heard.replace(key_in(heard), "KEY").lines().map(line => copy line))
+}
+
+test "an opponent who keeps returning can't hold back a slow reader's moves" with scenarios {
+  set_time_limit(120s)
+  with_server(() => {
+    var game = begin_slow_game(Pace { byte_count: each(125, 0), return_count: 50 })
+    game.go_on(30s)
+    game.blue.add("domino I6 WE\nundo\ndomino I6 WE\ndomino J6 WN\ndomino J5 SE\n")
+    game.go_on(4750ms)
+    view = game.red_view()
+    expect view.contains("-B1---B2 ") and view.contains(" B3--")
+    expect view.ends_with("Time to push, in secret. Waiting for red, blue.\n")
+
+    game.blue.add("push H6 E\n")
+    game.go_on(4750ms)
+    expect game.red_view().ends_with("Time to push, in secret. Waiting for red.\n")
+
+    heard = game.read_the_rest()
+    expect not heard.any(line => line.starts_with("error"))
+    expect heard.filter(line => line.starts_with("blue "))[1..] == [
+      "blue stands a domino at I6 EW.",
+      "blue takes back the domino at I6.",
+      "blue stands a domino at I6 EW.",
+      "blue stands a domino at J6 NW.",
+      "blue stands a domino at J5 ES.",
+      "blue has chosen a push.",
+    ]
+  })
+}

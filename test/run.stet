@@ -49,7 +49,7 @@ fn with_server<E>(port: net.Port, act: fn() fails E) {
   }
 }
 
-// The host reads nothing while the stranger joins and leaves 50,000 times.
+// The host reads nothing while the stranger joins and leaves 50,000 times, nor until it has left.
 fn pester_a_host(port: net.Port) {
   sockets = List.filled_by(2, _ => net.connect("127.0.0.1", port))
   var host = listener.wrap_outgoing(sockets[0].id(), 60s)
@@ -62,6 +62,12 @@ fn pester_a_host(port: net.Port) {
   }
 
   send(edit host, "leave")
+  sent_at = Clock.monotonic()
+  while not visit(port, "games\nhelp", "  quit").contains("No game needs players.") {
+    if Clock.monotonic() - sent_at > 5s { panic("the host's line was held back") }
+    _ = tasks.sleep(100ms)
+  }
+
   news = read_through(edit host, "You left the game.")
   if not news.ends_with("\nWaiting for 2 more players.\nYou left the game.\n") {
     panic("the host wasn't told the true count")
