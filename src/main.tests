@@ -2018,3 +2018,110 @@ test "an opponent who keeps returning can't hold back a slow reader's moves" wit
     ]
   })
 }
+
+// Blue sends its turn and its push in bursts, among other lines. Returns what Red sees 5 seconds
+// after each burst, and then all that Blue was sent.
+fn play_slowly(seed: Int, pace: Pace, backlog: Int) -> List<Text> {
+  var rng = random.new(seed), seen = List<Text>()
+  with_server(() => {
+    var game = begin_slow_game(pace)
+    return_and_drop(game.red_key, backlog)
+    for burst in ["domino I6 WE\nundo\nfork I6 WNS", "crossing A1\npass", "push H6 E"] {
+      game.go_on(250ms * rng.below(8))
+      filler = [
+        "",
+        "\n".repeat(300),
+        "dance\n".repeat(100),
+        "rules\n".repeat(8),
+        "x".repeat(30_000) + "\n",
+      ]
+      game.blue.add("{filler[rng.below(5)]}{burst}\n")
+      game.go_on(4750ms)
+      seen.push(game.red_view())
+    }
+
+    seen.append(game.read_the_rest())
+  })
+
+  seen
+}
+
+test "at any pace of reading, returns change neither when lines run nor their replies"
+    with scenarios {
+  set_time_limit(120s)
+  byte_count = each(0, 125, 3000, 12_000)
+  (backlog, return_count) = each((1500, 0), (700, 10), (1500, 30))
+  seed = byte_count + return_count
+  expect play_slowly(seed, Pace { byte_count, return_count }, backlog)
+    == play_slowly(seed, Pace { byte_count: 1 << 16, return_count: 0 }, backlog: 0)
+}
+
+test "however slowly a player reads, a line that's typed in a collapse runs just after it"
+    with scenarios {
+  set_time_limit(120s)
+  with_options("--tick 2s", () => {
+    var game = begin_slow_game(Pace { byte_count: each(0, 125, 1500, 3000), return_count: 0 })
+    return_and_drop(game.red_key, 1500)
+    game.blue.add("domino I6 WE\ndomino J6 WN\npass\npush H6 E\n")
+    game.go_on(5s)
+
+    // The last domino falls at tick 10, which is 20 seconds after this push.
+    _ = send("ann", "rejoin 1 {game.red_key}\npush H6 E\n")
+    delay = each(0s, 15s)
+    game.go_on(delay)
+    game.blue.add("new 2 1 3\n")
+    game.go_on(19500ms - delay)
+    expect send("cy", "games\n").contains("No game needs players.")
+    game.go_on(5s)
+    expect send("cy", "games\n").starts_with("game 2: ")
+
+    heard = game.read_the_rest().join("\n")
+    expect heard.contains("\nGame over: nobody reached an oasis.\nYou are red.\n")
+  })
+}
+
+test "a slow reader's quit runs in time, nothing runs after it, and they get every reply"
+    with scenarios {
+  with_server(() => {
+    var game = begin_slow_game(Pace { byte_count: each(0, 125), return_count: 0 })
+    return_and_drop(game.red_key, 1500)
+    _ = rejoin("ann", game.red_key)
+    game.go_on(each(0s, 100s))
+    game.blue.add("domino I6 WE\nquit\nnew 2\n")
+    game.go_on(4750ms)
+    expect receive("ann").contains("\nblue leaves.\n")
+
+    game.go_on(30s)
+    while game.blue.next() is some(bytes) { game.heard.append(bytes) }
+    expect game.heard.ends_with("\nTurn 1 of 1: blue may stand 2 pieces.\nGoodbye.\n")
+    expect send("cy", "new 2\n").contains("red joins game 2: ")
+  })
+}
+
+test "the replies to a slow reader's lines count toward its 64 KB" with scenarios {
+  with_server(() => {
+    var game = begin_slow_game(Pace { byte_count: each(0, 125), return_count: 0 })
+    return_and_drop(game.red_key, 1500)
+    rules_count = each(38, 50)  // Each reply has about 1,600 bytes.
+    game.blue.add("{"rules\n".repeat(rules_count)}pass\n")
+    game.go_on(4750ms)
+    expect game.red_view().ends_with(
+      if rules_count == 38 {
+        "\nYou are red. Time to push, in secret. Waiting for red, blue.\n"
+      } else {
+        "\nAway: blue.\nYou are red. Turn 1 of 1: blue may stand 3 pieces.\n"
+      }
+    )
+  })
+}
+
+test "a client whose own replies fill its socket gets them all, if it keeps reading"
+    with scenarios {
+  with_server(() => {
+    client = connect_and_send("{"rules\n".repeat(200)}quit\n")
+    var heard = List<u8>()
+    while Net.read(client, edit heard, 20_000) is :ok(_) { wait(20s) }
+    expect heard.utf8_lossy().count("An exact tie is shared.") == 200
+    expect heard.ends_with("\nGoodbye.\n")
+  })
+}
