@@ -19,7 +19,7 @@ None.
 13. A piece that I took back plays no part in the collapse.
 14. Taking back gains nobody time, or more than three pieces from one turn.
 15. The server never holds more games than its limit, and reaching it costs nobody a seat, a connection or a move.
-16. Nobody's coming and going loses a line of mine.
+16. Nobody's coming and going loses a line of mine, or holds it back over 5 seconds.
 
 ## Other rules that a player would notice
 The game's own rules are in src/rules.txt, which README.md links to.
@@ -51,11 +51,11 @@ The game's own rules are in src/rules.txt, which README.md links to.
 - A game ends unscored once everyone has left or lapsed, which voids its keys. But if the time to push runs out, or the last who's awaited leaves while an away player has chosen, it's scored, even with nobody connected.
 - A game counts toward `--max-games` from its `new` until it's scored or ends unscored, even with nobody connected. One whose collapse is still being shown doesn't count. At the limit, a `new` that would have worked gets `error: the server has too many games`, and uses no game number. No game is ended to make room.
 - Players with equal water share the win. If no oasis is reached, nobody wins.
-- A command that's typed during a collapse runs after it. A shutdown plays the rest of a collapse at once, and loses the games that aren't over. It stops the clocks, and a player whom it cuts off doesn't count as leaving or as away.
+- A command that's typed during a collapse runs after it. A collapse goes by the clock, so a player who's behind in reading is sent the ticks that have passed without pauses. A shutdown plays the rest of a collapse at once, and loses the games that aren't over. It stops the clocks, and a player whom it cuts off doesn't count as leaving or as away.
 - Every whole line that arrives before a client closes runs, in order, even if its reply can't be delivered. Only then is the player cut off. Nothing runs after `quit`, nor does a last line with no newline.
 - Commands ignore case. A refused one gets a line that begins with `error:`, and the connection stays open. A line can have up to 256 bytes. A longer one is refused as too long, unless it's a `rejoin` whose key is too long, which is refused as any wrong key is.
 - `games` lists the newest 50 games that need players. If there are more, it ends with a line such as `Older games not shown: 3.` Anyone who can connect may join a game by its number, listed or not.
 - A client is disconnected after 30 minutes outside a game without sending a line. Time in a seat, or watching a collapse, doesn't count.
 - News of others coming and going is news of their joining or leaving before a game begins, or of their being cut off or returning after. A player with 64 KB of it unsent skips all but the newest, so the last status that they're told is the true one. Replies to their own commands, and all other news from the join that begins the game, are never left out, and stay in order.
-- A client is disconnected when it's 64 KB behind in anything else, or when its socket stays full for a minute. A full socket is excused once it has been sent news of others coming and going. Its commands then run once a minute, and their replies count toward the 64 KB. A slow reader's clock runs, and one who's disconnected from a game that has begun is away.
+- A client is disconnected when it's 64 KB behind in anything else, or when its socket stays full for a minute. A full socket is excused once the client has had news of others coming and going, until it quits. Each of its lines then runs within 5 seconds of arriving, even if it reads nothing, and the replies count toward the 64 KB. Any other client's lines wait while its socket is full. A slow reader's clock runs, and one who's disconnected from a game that has begun is away.
 - Clients aren't limited by address, since friends often share one.

@@ -23,7 +23,12 @@ pub type GameId = Int
 pub type GameLimit = Int where it >= 1, "has to be at least 1"
 
 data Seat { game: GameId, color: Color }
-data Client { outbox: Outbox = Outbox(), seat: Seat? = none }
+
+data Client {
+  outbox: Outbox = Outbox(),
+  seat: Seat? = none,
+  has_heard_of_others: Bool = false,  // whether it has ever had news of coming and going
+}
 
 // A room whose game has begun can outlast its clients, but only until its clocks run out.
 data Room {
@@ -42,6 +47,7 @@ pub table Mistake | message: Str {
 }
 
 pub type Lobby {
+  tick: Duration,
   move_time: Duration,
   max_games: GameLimit,
   clients: Table<ClientId, Client> = Table(),
@@ -134,8 +140,8 @@ fn Lobby.visit_tables(edit self, edit visitor: Visitor) {
   @archive.visit_tables(edit visitor)
 }
 
-pub fn new(move_time: Duration, max_games: GameLimit) -> SharedState<Lobby> {
-  shared_state.new(Lobby { move_time, max_games }, Lobby.visit_tables)
+pub fn new(tick: Duration, move_time: Duration, max_games: GameLimit) -> SharedState<Lobby> {
+  shared_state.new(Lobby { tick, move_time, max_games }, Lobby.visit_tables)
 }
 
 pub fn Lobby.connect(edit self) -> ClientId {
@@ -159,17 +165,29 @@ pub fn Lobby.disconnect(edit self, edit tx: Tx, client: ClientId) {
 
 pub fn Lobby.outbox(self, client: ClientId) -> read Outbox { @clients.at(client).outbox }
 
+pub fn Lobby.has_heard_of_others(self, client: ClientId) -> Bool {
+  @clients.at(client).has_heard_of_others
+}
+
 pub fn Lobby.take_output(edit self, client: ClientId) -> Outbox {
   replace(edit @clients.at_to_edit(client).outbox, Outbox())
 }
 
-pub fn Lobby.tell(edit self, edit tx: Tx, client: ClientId, lines: Str, pause_ticks: Int = 0) {
-  @clients.at_to_edit(client).outbox.add(lines, pause_ticks)
+pub fn Lobby.tell(
+  edit self,
+  edit tx: Tx,
+  client: ClientId,
+  lines: Str,
+  due: MonotonicTime? = none,
+) {
+  @clients.at_to_edit(client).outbox.add(lines, due)
   tx.wake_all(output_added.derive(client))
 }
 
 fn Lobby.tell_skippable(edit self, edit tx: Tx, client: ClientId, lines: Str) {
-  @clients.at_to_edit(client).outbox.add_skippable(lines)
+  edit hearer = @clients.at_to_edit(client)
+  hearer.outbox.add_skippable(lines)
+  hearer.has_heard_of_others = true
   tx.wake_all(output_added.derive(client))
 }
 
@@ -179,8 +197,8 @@ pub fn Lobby.quit(edit self, edit tx: Tx, client: ClientId) {
   @clients.at_to_edit(client).outbox.end_with("Goodbye.")
 }
 
-fn Lobby.tell_room(edit self, edit tx: Tx, id: GameId, lines: Str, pause_ticks: Int = 0) {
-  for member in @rooms.at(id).members.values() { @tell(edit tx, member, lines, pause_ticks) }
+fn Lobby.tell_room(edit self, edit tx: Tx, id: GameId, lines: Str, due: MonotonicTime? = none) {
+  for member in @rooms.at(id).members.values() { @tell(edit tx, member, lines, due) }
 }
 
 pub fn Lobby.is_seated(self, client: ClientId) -> Bool { @clients.at(client).seat is not none }
@@ -440,10 +458,10 @@ fn Lobby.announce(
 fn Lobby.finish(edit self, edit tx: Tx, id: GameId, frames: [Frame]) {
   proved require @rooms.get(id)?.game.stage == :over
 
-  var shown_tick = 0
+  // It goes by the clock, so it ends at the same time for a player who's behind in reading.
+  start = Clock.monotonic()
   for frame in frames {
-    @tell_room(edit tx, id, frame.lines, frame.tick - shown_tick)
-    shown_tick = frame.tick
+    @tell_room(edit tx, id, frame.lines, start + @tick * frame.tick)
   }
 
   for member in @rooms.at(id).members.values() { @clients.at_to_edit(member).seat = none }

@@ -38,13 +38,13 @@ claim never uses lobby.Lobby.reseat except [lobby.Lobby.rejoin]
 // The exit code is 2 for a bad option, and 1 for any other failure.
 fn main() {
   Options { listen: address, tick, move_time, max_games } = cli.read<Options>("dunes")
-  with Shared = lobby.new(move_time, max_games) {
+  with Shared = lobby.new(tick, move_time, max_games) {
     has_listened = listener.serve(
       address.host,
       address.port,
       talk.options,
       port => Console.line("listening on {address.line_with_port(port)}"),
-      connection => talk.handle_connection(edit connection, tick),
+      connection => talk.handle_connection(edit connection),
       talk.send_goodbye,
       background: lobby.enforce_deadlines,
     )

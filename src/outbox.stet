@@ -5,13 +5,14 @@ import random
 const max_unsent_bytes = 64 << 10     // A client that falls further behind is disconnected.
 const max_skippable_bytes = 64 << 10  // These don't count toward that.
 
-// Whole lines, which are sent after a pause of this many ticks.
-pub data Message { pause_ticks: Int, text: Text, is_skippable: Bool }
+// Whole lines. Those of a collapse aren't sent until they're due.
+pub data Message { due: MonotonicTime?, text: Text, is_skippable: Bool }
 
 pub type Outbox {
   pub readonly messages: List<Message> = [],
   pub readonly is_last: Bool = false,  // The connection ends once these have been sent.
-  byte_count: Int = 0,                 // of the messages that aren't skippable
+  pub readonly has_overflowed: Bool = false,
+  byte_count: Int = 0,  // of the messages that aren't skippable
   skippable_byte_count: Int = 0,
 }
 
@@ -19,20 +20,24 @@ pub fn Outbox.new() -> Outbox { Outbox {} }
 
 pub fn Outbox.is_empty(self) -> Bool { @messages.is_empty() }
 
-// Returns whether another of the client's lines may run before these messages are sent. No reply is
-// as long as the room that this leaves.
-pub fn Outbox.can_wait(self) -> Bool {
-  not @is_last
-    and @messages.all(message => message.pause_ticks == 0)
-    and @byte_count < max_unsent_bytes / 2
+// No line runs after a farewell, and one that's typed during a collapse runs after it.
+pub fn Outbox.holds_back_lines(self) -> Bool {
+  @is_last or @messages.any(message => message.due is some(due) and Clock.monotonic() < due)
 }
 
+// No reply is as long as the room that this leaves.
+pub fn Outbox.has_room_for_reply(self) -> Bool { @byte_count < max_unsent_bytes / 2 }
+
 // Adds one or more lines. The last has no newline of its own.
-pub fn Outbox.add(edit self, lines: Str, pause_ticks: Int = 0) {
-  if @byte_count + lines.size > max_unsent_bytes { @end_with("error: you fell too far behind") }
+pub fn Outbox.add(edit self, lines: Str, due: MonotonicTime? = none) {
   if @is_last { return }
+  if @byte_count + lines.size > max_unsent_bytes {
+    @has_overflowed = true
+    return @end_with("error: you fell too far behind")
+  }
+
   @byte_count += lines.size + 1
-  @append(lines, pause_ticks, is_skippable: false)
+  @append(lines, due, is_skippable: false)
 }
 
 // Adds lines that the next such lines make out of date. A client that's far behind skips the older.
@@ -44,20 +49,20 @@ pub fn Outbox.add_skippable(edit self, lines: Str) {
   }
 
   @skippable_byte_count += lines.size + 1
-  @append(lines, 0, is_skippable: true)
+  @append(lines, none, is_skippable: true)
 }
 
 pub fn Outbox.end_with(edit self, farewell: Str) {
   if @is_last { return }
-  @append(farewell, 0, is_skippable: false)
+  @append(farewell, none, is_skippable: false)
   @is_last = true
 }
 
-fn Outbox.append(edit self, lines: Str, pause_ticks: Int, is_skippable: Bool) {
-  if pause_ticks == 0 and @messages.last()?.is_skippable == is_skippable {
+fn Outbox.append(edit self, lines: Str, due: MonotonicTime?, is_skippable: Bool) {
+  if due is none and @messages.last()?.is_skippable == is_skippable {
     @messages[@messages.size - 1].text.add("{lines}\n")
   } else {
-    @messages.push(Message { pause_ticks, text: "{lines}\n", is_skippable })
+    @messages.push(Message { due, text: "{lines}\n", is_skippable })
   }
 }
 
@@ -76,7 +81,8 @@ test "only older skippable lines are left out, and what waits stays in order and
     is_skippable = rng.chance(0.9)
     line =
       "{number.zero_pad(3)} {if is_skippable { "skip" } else { "keep" }}".pad_end(rng.below(2000))
-    if is_skippable { outbox.add_skippable(line) } else { outbox.add(line, rng.below(2)) }
+    due = if rng.chance(0.5) { some(Clock.monotonic()) } else { none }
+    if is_skippable { outbox.add_skippable(line) } else { outbox.add(line, due) }
     added.push(line)
 
     text = outbox.messages.map(message => message.text).join("")

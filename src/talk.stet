@@ -7,11 +7,13 @@ import ./command
 import ./field
 import ./game { Setup }
 import ./lobby { ClientId, Shared, output_added }
+import ./outbox { Outbox }
 
 const max_line_size = 256
 const random_seed_count = 1_000_000  // few enough digits to pass on to a friend
 const lobby_idle_timeout = 30m
 const write_timeout = 60s
+const write_slice = 1s  // how long a write waits before the client's lines get a turn
 const rules: Str = embed "rules.txt"
 const greeting = "Welcome to Dominoes Across the Dunes. Try: rules, help, games or new 2"
 
@@ -26,8 +28,7 @@ pub const options: listener.Options = listener.Options {
 // However the connection ends, even in a panic, its Session is dropped, and that runs the cleanup.
 unique type Session {
   client: ClientId,
-  long_line: Text? = none,            // the start of the line that's arriving, if it's too long
-  has_heard_of_others: Bool = false,  // whether it has been sent news of coming and going
+  long_line: Text? = none,  // the start of the line that's arriving, if it's too long
 } cleanup disconnect(client)
 
 fn disconnect(client: ClientId) {
@@ -44,83 +45,101 @@ fn is_seated(client: ClientId) -> Bool {
   shared_state.read(Shared, state => state.is_seated(client))
 }
 
-fn is_dismissed(client: ClientId) -> Bool {
-  shared_state.read(Shared, state => state.outbox(client).is_last)
+fn has_heard_of_others(client: ClientId) -> Bool {
+  shared_state.read(Shared, state => state.has_heard_of_others(client))
 }
 
-pub fn handle_connection(edit connection: listener.Connection, tick: Duration) {
+fn ask_outbox(client: ClientId, question: fn(Outbox) -> Bool) -> Bool {
+  shared_state.read(Shared, state => question(state.outbox(client)))
+}
+
+pub fn handle_connection(edit connection: listener.Connection) {
   var session = Session { client: shared_state.change(Shared, (state, _) => state.connect()) }
   tell(session.client, greeting)
   loop {
-    outbox = shared_state.change(Shared, (state, _) => state.take_output(session.client))
-    for message in outbox.messages {
-      pause(tick, message.pause_ticks)
-      if message.is_skippable { session.has_heard_of_others = true }
-      is_patient = session.has_heard_of_others and not outbox.is_last
-      send(edit connection, edit session, message.text, is_patient)
+    batch = shared_state.change(Shared, (state, _) => state.take_output(session.client))
+    var text = ""
+    for message in batch.messages {
+      if message.due is some(due) and Clock.monotonic() < due {
+        send(edit connection, edit session, batch, replace(edit text, ""))
+        pause_until(due)
+      }
+
+      text.add(message.text)
     }
 
-    if outbox.is_last { return }
-    _ = run_next_line(edit connection, edit session, may_wait: true)
+    send(edit connection, edit session, batch, text)
+    if batch.is_last { return }
 
     // Lines that arrived together have their replies sent together.
-    while shared_state.read(Shared, state => state.outbox(session.client).can_wait()) {
-      if not run_arrived_line(edit connection, edit session) { break }
+    var may_wait = true
+    while ask_outbox(session.client, outbox => outbox.has_room_for_reply())
+        and run_next_line(edit connection, edit session, may_wait) {
+      may_wait = false
     }
   }
 }
 
-// No line is read during a pause, so a command that's typed during a collapse runs after it.
-fn pause(tick: Duration, tick_count: Int) {
-  if tick_count == 0 { return }
-
-  // A shutdown ends this pause, and all later ones.
-  _ = tasks.limit_waits(tick * tick_count, () => Signal.wait_for_term())
+// A shutdown ends this pause, and all later ones.
+fn pause_until(due: MonotonicTime) {
+  _ = tasks.limit_waits(due - Clock.monotonic(), () => Signal.wait_for_term())
 }
 
-// Drops the text if the client has closed, since its last lines still have to run. The connection
-// ends when a read finds no more of them. After a failed `connection.send`, none could be read.
+// Sends some of a batch's text, or drops it if the client has closed, since its last lines still
+// have to run. The connection ends when a read finds no more of them. After a failed
+// `connection.send`, none could be read.
 //
-// News of others may be what filled the socket. So if `is_patient`, this runs the client's commands
-// meanwhile, and lets the outbox judge what piles up.
-fn send(edit connection: listener.Connection, edit session: Session, text: Str, is_patient: Bool) {
-  // This takes in what has arrived. Writing to a client who has closed brings a reset, and some
-  // systems then discard what hasn't been read.
-  _ = connection.wait_for(output_added, 0s, () => false) catch _ { :peer_closed }
-  connection.send("")  // From here to the next read, a shutdown waits for this connection.
-
-  var rest = text.bytes, silence = 0s
+// Once a client has heard of others coming and going, that news may be what fills its socket. So
+// this excuses a full one, runs the client's lines meanwhile, and lets the outbox judge what piles
+// up.
+fn send(edit connection: listener.Connection, edit session: Session, batch: Outbox, text: Str) {
+  client = session.client
+  var rest = text.bytes, stalled_since = Clock.monotonic()
   loop {
-    (outcome, sent) = net.write_counted(connection.socket, rest, write_timeout)
+    // This takes in what has arrived. Writing to a client who has closed brings a reset, and some
+    // systems then discard what hasn't been read.
+    _ = connection.wait_for(output_added, 0s, () => false) catch _ { :peer_closed }
+    connection.send("")  // From here to the next read, a shutdown waits for this connection.
+
+    (outcome, sent) =
+      tasks.limit_waits(write_slice, () => net.write_counted(connection.socket, rest, forever))
     if outcome is :sent | :closed { return }
-    if outcome is not :timed_out or not is_patient { fail listener.EndReason.aborted }
+    if outcome is not :timed_out { fail listener.EndReason.aborted }
     rest = rest[sent..]
+    if sent > 0 { stalled_since = Clock.monotonic() }
 
-    silence = if is_seated(session.client) { 0s } else { silence + write_timeout }
-    while not is_dismissed(session.client) and run_arrived_line(edit connection, edit session) {
-      silence = 0s
+    // A full socket gets no limit in a seat, and that on silence outside one, until a farewell.
+    var patience = write_timeout
+    if has_heard_of_others(client) and not batch.is_last {
+      while not batch.holds_back_lines()
+          and run_next_line(edit connection, edit session, may_wait: false) {
+        stalled_since = Clock.monotonic()
+      }
+
+      if ask_outbox(client, outbox => outbox.has_overflowed) { fail listener.EndReason.aborted }
+      if is_seated(client) { stalled_since = Clock.monotonic() }
+      if not ask_outbox(client, outbox => outbox.is_last) { patience = lobby_idle_timeout }
     }
 
-    if is_dismissed(session.client) or silence >= lobby_idle_timeout {
-      fail listener.EndReason.aborted
-    }
+    if Clock.monotonic() - stalled_since >= patience { fail listener.EndReason.aborted }
   }
 }
 
-// Returns false if no line has arrived. If none ever will, the next read that waits fails again,
-// once the replies have been sent.
-fn run_arrived_line(edit connection: listener.Connection, edit session: Session) -> Bool {
-  run_next_line(edit connection, edit session, may_wait: false) catch _ { false }
-}
-
-// Returns false if it read nothing.
+// Returns false if no line has arrived, or if the outbox holds lines back.
 fn run_next_line(
   edit connection: listener.Connection,
   edit session: Session,
   may_wait: Bool,
 ) -> Bool {
-  // A long line is dropped as it arrives. `skip_line` would hold up news until it ended.
-  input = next_line(edit connection, session.client, may_wait) catch :too_long {
+  if ask_outbox(session.client, outbox => outbox.holds_back_lines()) { return false }
+
+  input = next_line(edit connection, session.client, may_wait) catch reason {
+    if reason is not :too_long {
+      if may_wait { fail reason }
+      return false  // There may be replies to send first. The next read will fail again.
+    }
+
+    // A long line is dropped as it arrives. `skip_line` would hold up news until it ended.
     if session.long_line is none {
       session.long_line = connection.buffered()[..max_line_size].utf8_lossy()
     }
@@ -134,8 +153,7 @@ fn run_next_line(
   true
 }
 
-fn run_line(edit session: Session, take input: Text) {
-  var line = input
+fn run_line(edit session: Session, take line: Text) {
   if session.long_line.take() is some(start) {
     // A wrong key of any length gets the same refusal.
     if not command.has_long_key(start) {
@@ -180,7 +198,7 @@ fn obey(client: ClientId, line: Str) {
   })
 }
 
-// Returns none if no line has arrived, and the client has to be sent something or it mayn't wait.
+// Returns none if no line has arrived. If `may_wait`, that's only once there's something to send.
 fn next_line(edit connection: listener.Connection, client: ClientId, may_wait: Bool) -> Text? {
   // A player may wait a long time for the others. TCP keepalive drops one whose link has died.
   patience = if is_seated(client) { forever } else { lobby_idle_timeout }
@@ -191,7 +209,7 @@ fn next_line(edit connection: listener.Connection, client: ClientId, may_wait: B
     () => connection.read_line_or(
       max_line_size,
       output_added.derive(client),
-      () => not may_wait or shared_state.read(Shared, state => not state.outbox(client).is_empty()),
+      () => not may_wait or ask_outbox(client, outbox => not outbox.is_empty()),
     ),
   )
 
