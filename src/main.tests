@@ -2125,3 +2125,121 @@ test "a client whose own replies fill its socket gets them all, if it keeps read
     expect heard.ends_with("\nGoodbye.\n")
   })
 }
+
+// All that any connection has been sent, and each game and key that `new` or `join` gave.
+data Wiretap { heard: Text = "", keys: List<(Text, Text)> = [] }
+
+fn Wiretap.send(edit self, connection: Str, line: Str) {
+  reply = write_bytes(connection, "{line}\n", 200ms)
+  text = reply.bytes().utf8_lossy()
+  @heard.add(text)
+  if (line.starts_with("new ") or line.starts_with("join ")) and text.contains("You are ") {
+    id = text.cut_text("come back with: rejoin ").1?.words().first() else panic("no game")
+    @keys.push((copy id, key_in(text)))
+  }
+
+  if reply.is_closed() { close(connection) }
+}
+
+fn Wiretap.drop(edit self, connection: Str) {
+  @send(connection, "")
+  close(connection)
+}
+
+fn Wiretap.rejoin(edit self, connection: Str, key_index: Int) {
+  (id, key) = @keys[key_index]
+  @send(connection, "rejoin {id} {key}")
+}
+
+// Each key's own reply accounts for one.
+fn Wiretap.expect_no_leak(self) {
+  for (_, key) in @keys { expect @heard.lower_ascii().count(key) == 1 }
+}
+
+test "in a game for four, nobody is sent a key but the one that their seat came with"
+    with scenarios {
+  with_server(() => {
+    var tap = Wiretap {}
+    for seat, name in four_players {
+      tap.send(name, if seat == 0 { "new 4 1 3" } else { "join 1" })
+      tap.send("onlooker", "games")
+    }
+
+    for seat, name in four_players {
+      tap.drop(name)
+      tap.send("onlooker", "games")
+      for connection in [copy name, "{name}-2"] {
+        tap.rejoin(connection, seat)
+        tap.send("onlooker", "games")
+      }
+    }
+
+    for line in ["pass", "push H6 E"] {
+      for name in four_players {
+        tap.send("{name}-2", line)
+        tap.send("onlooker", "games")
+      }
+    }
+
+    for seat, name in four_players {
+      tap.rejoin(name, seat)
+      tap.send("{name}-2", "")
+      tap.send("onlooker", "games")
+    }
+
+    expect tap.keys.size == 4 and tap.heard.count("Game over: ") == 8
+    tap.expect_no_leak()
+  })
+}
+
+// Six clients type at random, and use each other's keys. Returns all that they were sent.
+fn tap_a_crowd(seed: Int) -> Text {
+  var rng = random.new(seed), tap = Wiretap {}
+  names = List.filled_by(6, i => "client-{i}")
+  moves = ["pass", "push H6 E", "domino I6 WE", "fork I6 WES", "crossing I6", "undo", "map"]
+  tap.send(names[0], "new 4 1 3")
+  for _ in 0..150 {
+    name = names[rng.below(6)]
+    recent = tap.keys.size - 1 - rng.below(min(tap.keys.size, 4))
+    match rng.below(14) {
+      0 => tap.send(name, "new {[2, 3, 4, 4, 4][rng.below(5)]} 1 3")
+      1..=4 => tap.send(name, "join {tap.keys[recent].0}")
+      5 | 6 => tap.rejoin(name, recent)
+      7 => tap.drop(name)
+      8 => tap.send(name, ["leave", "quit", "games", "help", "rejoin 1 x"][rng.below(5)])
+      9 if rng.chance(0.2) => wait(61s)
+      else => {
+        move = moves[rng.below(moves.size)]
+        for everyone in names { tap.send(everyone, move) }
+      }
+    }
+  }
+
+  for name in names { tap.send(name, "") }
+  send_sigterm()
+  for name in names { tap.heard.add(receive(name)) }
+  tap.expect_no_leak()
+  tap.heard
+}
+
+test "whatever a crowd types, no line has a key in it but the one that gives it" with scenarios {
+  set_time_limit(120s)
+  var heard = ""
+  for seed in 0..30 {
+    with_options("--move-time 1m --max-games 3", () => heard.add(tap_a_crowd(seed)))
+  }
+
+  // Each kind of line really was sent, about each color.
+  for color in Color.all {
+    for verb in "joins,leaves,is cut off,is back,stands,takes,passes,has,pushes,makes".split(',') {
+      expect heard.contains("\n{color.name} {verb}")
+    }
+
+    expect heard.contains("Time is up for {color.name}")
+      and heard.contains("You are {color.name}. ")
+  }
+
+  for line in [taken_over, too_many_games, no_such_key, " is over.\n", "Away: ", "shutting down"] {
+    expect heard.contains(line)
+  }
+}
