@@ -237,18 +237,32 @@ pub fn Lobby.open(edit self, edit tx: Tx, client: ClientId, setup: Setup) {
 
 pub fn Lobby.join(edit self, edit tx: Tx, client: ClientId, id: GameId) {
   claim if succeeds and is_gathering(self, id) { spares_others(old self, self, client) }
+  claim before Lobby.give_key(_, _, receiver, _, _) { receiver == client }
+  claim succeeds == (not (old self).is_seated(client) and is_gathering(old self, id))
+  claim keeps_other_rooms(old self, self, id)
 
   if @is_seated(client) { fail Mistake.already_seated }
   edit room = @rooms.get_to_edit(id) else fail Mistake.no_such_game
   color = room.game.sit()
   room.members[color] = client
-  key = room.keys.issue(color)
   summary = report.summary(id, room.game)
 
   @clients.at_to_edit(client).seat = Seat { game: id, color }
   @tell(edit tx, client, "You are {color.name}.")
-  @tell(edit tx, client, "If you're cut off, come back with: rejoin {id} {key}")
+  @give_key(edit tx, client, id, color)
   @announce(edit tx, id, :gathering, "{color.name} joins {summary}", joiner: client)
+}
+
+// Nothing else gets a key's text from the keyring, so the code that writes news has none to leak.
+fn Lobby.give_key(edit self, edit tx: Tx, client: ClientId, id: GameId, color: Color) {
+  // It only goes to the client in that seat.
+  proved require @clients.get(client)?.seat == Seat { game: id, color }
+  claim every other: ClientId {
+    other == client or identical(@clients.get(other), (old @clients).get(other))
+  }
+
+  key = @rooms.at_to_edit(id).keys.issue(color)
+  @tell(edit tx, client, "If you're cut off, come back with: rejoin {id} {key}")
 }
 
 // `game` is none if the client didn't give a number.

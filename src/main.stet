@@ -32,7 +32,8 @@ claim never uses moves.make except [lobby.Lobby.make_move]
 
 // A seat is only ever given by `join`, or by `rejoin` to whoever has its key.
 claim never uses game.Game.sit except [lobby.Lobby.join]
-claim never uses keys.Keyring.issue except [lobby.Lobby.join]
+claim never uses keys.Keyring.issue except [lobby.Lobby.give_key]
+claim never uses lobby.Lobby.give_key except [lobby.Lobby.join]
 claim never uses lobby.Lobby.reseat except [lobby.Lobby.rejoin]
 
 // The exit code is 2 for a bad option, and 1 for any other failure.
