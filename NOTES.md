@@ -1,7 +1,7 @@
 # Notes
 
 ## Open questions about the spec
-None.
+Is a default of 10,000 games right for a server with 256 MB? That many empty games take 23 MB, but a stranger who also stands 149 pieces in each uses up the memory at about 6,300. Until the owner says otherwise, the default stays, and README.md says how to size it.
 
 ## Rules that must always hold
 1. A domino falls at most once, and only when it's pushed or a neighbor strikes it.
@@ -58,4 +58,4 @@ The game's own rules are in src/rules.txt, which README.md links to.
 - A client is disconnected after 30 minutes outside a game without sending a line. Time in a seat, or watching a collapse, doesn't count.
 - News of others coming and going is news of their joining or leaving before a game begins, or of their being cut off or returning after. A player with 64 KB of it unsent skips all but the newest, so the last status that they're told is the true one. Replies to their own commands, and all other news from the join that begins the game, are never left out, and stay in order.
 - A client is disconnected when it's 64 KB behind in anything else, or when its socket stays full for a minute. A full socket is excused once the client has had news of others coming and going, until it quits. Each of its lines then runs within 5 seconds of arriving, even if it reads nothing, and the replies count toward the 64 KB. Any other client's lines wait while its socket is full. A slow reader's clock runs, and one who's disconnected from a game that has begun is away.
-- Clients aren't limited by address, since friends often share one.
+- Friends often share an address, so clients are only limited by it once three quarters of the connections are taken. One Internet address is then held to half of them, and the last eighth are kept for addresses that hold few. An address on this machine or a private network has no such limit.

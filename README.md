@@ -65,7 +65,20 @@ Your clock runs while you're away. If it runs out, you lapse: until you return, 
 
 If the game was scored without you, the same command shows its ending. The server keeps the last 100, until it shuts down. `leave` and `quit` give up your seat and its key, and so does disconnecting before the game begins.
 
+## Closing, and reading slowly
+
 You can close without waiting for replies: every whole line that has arrived runs first. **A reset can still lose lines.** Your system sends one if you close with output unread, or if output reaches it after you've closed, and it then drops any lines that it hasn't delivered. A server on Linux runs all that had arrived, but other systems may discard what the server hadn't yet read. To be sure of a move, wait for its reply.
+
+However much news of others coming and going waits for you, and even if you read none of it, each of your lines runs within 5 seconds of arriving. Only a collapse holds one back for longer. The replies wait in order, and you're disconnected if they pile up to 64 KB.
+
+## Limits
+
+- A flood of comings and goings can make a slow reader hear of their turn late.
+- Anyone may take a waiting game's seat, and then leave it.
+- Only the last 100 endings are kept, however quickly games are scored.
+- Waiting games don't expire. A stranger can use up the games, or the connections, and a server with no connection to spare refuses even a returning player.
+- Once three quarters of the connections are taken, one Internet address is held to half of them.
+- `--max-games` counts games, and not their size. An empty one takes about 2 KB, and one with 150 pieces about 30 KB. So 10,000 of those wouldn't fit in 256 MB, and a small server needs a lower limit.
 
 ## What's proved
 
@@ -97,10 +110,12 @@ These two groups stop at the falls, the awards and the list of winners. Putting 
 This covers the events and reports that src/secrecy.stet lists. It doesn't cover anything that the lobby or a connection adds to them, or how long a reply takes, which varies by a few microseconds with the cell that's named.
 
 **The lobby**, which seats clients and runs the clocks
+- It never holds more games than its limit. Opening a game is refused just when the client already has a seat or the limit is reached, and a refusal changes nothing. No other game is ended or changed to make room.
 - A move changes no game but the player's own. Only `undo` takes a domino out of a game that's still going, and never one from a turn that has ended.
 - Until it's time to push, a game is never closed while two of its players have neither left nor lapsed.
 - Each turn has one clock, and the pushes share one. It starts with the whole move time, and nothing restarts or stops it, not even going and returning, or `undo`. Nobody is timed out before their time is up.
 - `rejoin` only seats a client that gives that seat's key, and a refused one changes nothing. That keys are fresh, and are voided when they should be, is only tested.
+- A new key is only made for a client who is taking that seat, and giving it adds nothing to anyone else's output. That no other line ever has a key in it is only tested.
 - Joining or leaving a game that hasn't begun costs nobody else their seat. For the join that begins the game, that's only tested.
 - Sending the news of those joins and leaves, or that a player is cut off or back, never itself marks another client as too far behind. That it doesn't count toward that limit later, and that their connections stay open, is only tested.
 
@@ -114,7 +129,10 @@ The rules of a game are proved for whichever color a move is made for. That it's
 - That the whole server sends the others the same text whatever a player has pushed, for 18 pushes in a game for four.
 - The rest of making maps, and drawing them. Every cell of 20 random maps is looked up by its name, and checked against the legends, including whose domino has each end.
 - That a host keeps their connection however late they read of others joining and leaving, misses nothing else, and ends with the true count. A client that piles up replies to its own commands is still disconnected.
-- That a color has at most one connection, that nobody else is sent its key, and which endings are kept.
+- That a color has at most one connection, and which endings are kept.
+- That nobody else is sent a key. All that six clients hear as they type at random, on 30 servers, is searched for each key.
+- That `--max-games` sets the lobby's limit, and that other commands work as usual at it.
+- That the lines which arrive before a close all run, and that a slow reader's lines run within 5 seconds.
 - That a player who stops reading keeps their connection while another goes and returns 10,000 times, misses no other news, and ends with the true status.
 - The pace of a collapse, races for a seat or with the clock, slow and silent clients, the limits on lines and lists, and shutting down.
 
