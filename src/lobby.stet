@@ -321,6 +321,7 @@ fn Lobby.tell_others(edit self, edit tx: Tx, seat: Seat, news: Str) {
 
   lines = "{news}\n{report.status(@rooms.at(seat.game).game)}"
   for color, member in copy @rooms.at(seat.game).members {
+    // Skippable news never counts toward the limit that would disconnect a member.
     invariant spares_others(old self, self, none)
 
     if color != seat.color { @tell_skippable(edit tx, member, lines) }
