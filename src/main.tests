@@ -22,9 +22,26 @@ fn send(connection: Str, text: Str) -> Text {
 
 fn receive(connection: Str) -> Text { send(connection, "") }
 
-// Finds the key in a reply to `new` or `join`.
-fn key_in(reply: Str) -> Text {
-  copy reply.cut_text("come back with: rejoin ").1?.words().get(1) else panic("no key")
+// Sends text, and returns all that arrives until `marker` does, or the time limit has passed.
+fn send_until(connection: Str, text: Str, marker: Str, limit: Duration) -> Text {
+  write_bytes_until(connection, text, limit, reply => reply.contains(marker)).bytes().utf8_lossy()
+}
+
+// The two words that `rejoin` needs.
+data SeatPass { game: Text, key: Text }
+
+// Finds them in a reply to `new` or `join`.
+fn seat_pass_in(reply: Str) -> SeatPass {
+  rest = reply.cut_text("come back with: rejoin ").1 else panic("no seat was given")
+  [game, key, ..] = rest.words().list() else panic("no key")
+  SeatPass { game, key }
+}
+
+fn key_in(reply: Str) -> Text { seat_pass_in(reply).key }
+
+// Keys are random, so two runs can only be compared without them.
+fn lines_without_key(heard: Str) -> List<Text> {
+  heard.replace(key_in(heard), "KEY").lines().map(line => copy line)
 }
 
 test "a client is greeted, may mistype, and can quit" with scenarios {
@@ -123,14 +140,16 @@ test "a silent client is dropped from the lobby, but not from a seat" with scena
   })
 }
 
-data SeatKeys { red: Text, blue: Text }
+// `began` is when Blue's join was sent, in milliseconds.
+data Begun { red_key: Text, blue_key: Text, began: Int }
 
 // Ann is red and Bo is blue. This map has oases at D4, K4, L8 and elsewhere.
-fn begin_game(turns: Int = 1) -> ignorable SeatKeys {
-  red = key_in(send("ann", "new 2 {turns} 3\n"))
-  blue = key_in(send("bo", "join 1\n"))
+fn begin_game(turns: Int = 1) -> ignorable Begun {
+  red_key = key_in(send("ann", "new 2 {turns} 3\n"))
+  began = checkpoint().at
+  blue_key = key_in(send("bo", "join 1\n"))
   _ = receive("ann")
-  SeatKeys { red, blue }
+  Begun { red_key, blue_key, began }
 }
 
 test "players build in turn, and see each other's pieces" with scenarios {
@@ -170,18 +189,16 @@ test "a game goes on without a player who quits or stays away in their turn" wit
 }
 
 // Red builds most of the way to the oasis at K4, and Blue finishes the line from two sides.
-fn build_to_an_oasis() -> ignorable SeatKeys {
-  keys = begin_game()
+fn build_to_an_oasis() -> ignorable Begun {
+  game = begin_game()
   _ = send("ann", "domino I6 WE\ndomino J6 WN\ndomino J5 SE\n")
   _ = send("bo", "domino K5 WN\nfork J5 SEN\ndomino J4 SE\n")
   _ = receive("ann")
-  keys
+  game
 }
 
 // Sends text, and returns all that arrives until the end of the game.
-fn watch(connection: Str, text: Str = "") -> Text {
-  write_bytes_until(connection, text, 5m, reply => reply.contains("Game over")).bytes().utf8_lossy()
-}
+fn watch(connection: Str, text: Str = "") -> Text { send_until(connection, text, "Game over", 5m) }
 
 test "a whole game is played, and its players can start another" with scenarios {
   with_server(() => {
@@ -530,8 +547,7 @@ test "the pushes have one clock, whatever happens while it runs" with scenarios 
     wait(90s)
     expect send("cy", "map\npush A1 E\npush E4 W\n").ends_with("Waiting for yellow.\n")
 
-    news = write_bytes_until("cy", "", 10m, reply => reply.contains("Time is up"))
-    expect news.bytes().starts_with("Time is up for yellow.\n")
+    expect await_time_up("cy").starts_with("Time is up for yellow.\n")
     elapsed_ms = checkpoint().at - since.at
     expect 299_000 <= elapsed_ms <= 302_000  // The server looks at its clocks once a second.
   })
@@ -758,7 +774,7 @@ fn read_late(seed: Int, sequel: Sequel, has_strangers: Bool) -> List<Text> {
     heard = read_all(host) else panic("the host was disconnected")
   })
 
-  heard.replace(key_in(heard), "KEY").lines().map(line => copy line)
+  lines_without_key(heard)
 }
 
 fn is_count(line: Str) -> Bool { line.starts_with("Waiting for ") }
@@ -898,9 +914,7 @@ test "however a player's game ends, they may then be silent for 30 minutes" with
       else => {}
     }
 
-    expect write_bytes_until("ann", "", 1h, reply => reply.contains("Game over"))
-      .bytes()
-      .ends_with("Game over: blue wins.\n")
+    expect send_until("ann", "", "Game over", 1h).ends_with("Game over: blue wins.\n")
     expect_30_minutes_of_silence("ann")
   })
 }
@@ -1086,17 +1100,18 @@ fn rejoin(connection: Str, key: Str, game: Str = "1") -> Text {
 
 test "a key takes over a seat that's still connected, and the others hear nothing" with scenarios {
   with_server(() => {
-    keys = begin_game()
+    game = begin_game()
     view = send("ann", "map\n")
-    expect rejoin("ann-2", keys.red.upper_ascii()) == "Welcome back.\n{view}You have 299s left.\n"
+    expect rejoin("ann-2", game.red_key.upper_ascii())
+      == "Welcome back.\n{view}You have 299s left.\n"
     expect receive("ann") == taken_over
     expect send("ann", "pass\nleave\n") == not_seated.repeat(2)
     if each(true, false) { close("ann") } else { _ = send("ann", "quit\n") }
 
     expect receive("bo") == ""
     expect send("ann-2", "domino I6 WE\n").starts_with("red stands a domino at I6 EW.\n")
-    expect rejoin("ann-3", keys.red).contains("\nYou are red. Turn 1 of 1: red may stand 2")
-    expect rejoin("bo-2", keys.blue)
+    expect rejoin("ann-3", game.red_key).contains("\nYou are red. Turn 1 of 1: red may stand 2")
+    expect rejoin("bo-2", game.blue_key)
       .ends_with("You are blue. Turn 1 of 1: red may stand 2 pieces.\n")
   })
 }
@@ -1115,8 +1130,8 @@ test "a seat can be taken over before the game begins" with scenarios {
 
 test "of three connections that race with one key, just one is left with the seat" with scenarios {
   with_server(() => {
-    keys = begin_game()
-    replies = simulate(only: [], () => tasks.map_index(3, i => rejoin("racer-{i}", keys.red)))
+    game = begin_game()
+    replies = simulate(only: [], () => tasks.map_index(3, i => rejoin("racer-{i}", game.red_key)))
     heard = List.filled_by(3, i => replies[i] + send("racer-{i}", "map\n"))
     expect heard.all(text => text.starts_with("Welcome back.\n"))
     expect heard.count(text => text.ends_with(taken_over + not_seated)) == 2
@@ -1126,18 +1141,18 @@ test "of three connections that race with one key, just one is left with the sea
 
 test "a wrong key or game is refused, and nobody else hears of it" with scenarios {
   with_server(() => {
-    keys = begin_game()
-    near_miss = "{keys.red[..19]}{if keys.red.ends_with("a") { "b" } else { "a" }}"
+    game = begin_game()
+    near_miss = "{game.red_key[..19]}{if game.red_key.ends_with("a") { "b" } else { "a" }}"
     expect rejoin("cy", "x") == no_such_key and rejoin("cy", near_miss) == no_such_key
-    for game in ["2", "0", "-1", "99999999999999999999", "one"] {
-      expect rejoin("cy", keys.red, game) == no_such_key
+    for id in ["2", "0", "-1", "99999999999999999999", "one"] {
+      expect rejoin("cy", game.red_key, id) == no_such_key
     }
 
     other_key = key_in(send("di", "new 2\n"))
-    expect rejoin("cy", keys.red, "2") == no_such_key and rejoin("cy", other_key) == no_such_key
+    expect rejoin("cy", game.red_key, "2") == no_such_key and rejoin("cy", other_key) == no_such_key
     expect send("cy", "map\n") == not_seated
 
-    expect send("bo", "rejoin 1 x\nrejoin 1 {keys.red}\nrejoin 1 {keys.blue}\nrejoin x x\n")
+    expect send("bo", "rejoin 1 x\nrejoin 1 {game.red_key}\nrejoin 1 {game.blue_key}\nrejoin x x\n")
       == "error: you're already in a game\n".repeat(4)
     expect receive("ann") == "" and receive("di") == ""
   })
@@ -1145,10 +1160,10 @@ test "a wrong key or game is refused, and nobody else hears of it" with scenario
 
 test "leaving or quitting voids a key" with scenarios {
   with_server(() => {
-    keys = begin_game()
+    game = begin_game()
     (line, reply) = each(("leave\n", "You left the game.\n"), ("quit\n", "Goodbye.\n"))
     expect send("ann", line) == reply
-    expect rejoin("cy", keys.red) == no_such_key
+    expect rejoin("cy", game.red_key) == no_such_key
     expect receive("bo").starts_with("red leaves.\n")
   })
 }
@@ -1169,9 +1184,7 @@ test "dropping before the game begins voids a key, and the seat gets a fresh one
 
 test "a player who is cut off keeps their turn, their pieces and their clock" with scenarios {
   with_server(() => {
-    key = key_in(send("ann", "new 2 1 3\n"))
-    began = checkpoint().at
-    _ = send("bo", "join 1\n")
+    Begun { red_key: key, began, .. } = begin_game()
     _ = send("ann", "domino I6 WE\n")
     _ = receive("bo")
     status = "Turn 1 of 1: red may stand 2 pieces.\n"
@@ -1191,13 +1204,13 @@ test "a player who is cut off keeps their turn, their pieces and their clock" wi
 
 test "a player who comes back isn't shown their push, and can't change it" with scenarios {
   with_server(() => {
-    keys = build_to_an_oasis()
+    game = build_to_an_oasis()
     _ = send("ann", "push H6 E\n")
     view = send("ann", "map\n")
     expect view.ends_with("\nYou are red. Time to push, in secret. Waiting for blue.\n")
 
     close("ann")
-    expect rejoin("ann", keys.red) == "Welcome back.\n{view}"
+    expect rejoin("ann", game.red_key) == "Welcome back.\n{view}"
     expect send("ann", "push H6 W\n") == "error: you've already chosen your push\n"
     close("ann")
     expect send("bo", "push I6 E\n").contains("\nred pushes H6 E.\nblue pushes I6 E.\n")
@@ -1217,20 +1230,22 @@ test "those who are away are listed in seat order, and nobody can join in their 
 
 test "a game waits for an away player, even if the last connected one leaves" with scenarios {
   with_server(() => {
-    keys = begin_game()
+    game = begin_game()
     close("ann")
     _ = send("bo", "leave\n")
-    expect rejoin("ann", keys.red).contains("\nYou are red. Turn 1 of 1: red may stand 3 pieces.\n")
+    expect rejoin("ann", game.red_key)
+      .contains("\nYou are red. Turn 1 of 1: red may stand 3 pieces.\n")
   })
 }
 
 test "going and returning never restarts a clock, and the time left is never negative"
     with scenarios {
   with_options("--move-time 4s", () => {
-    key = key_in(send("ann", "new 2 1 3\n"))
-    began = checkpoint().at
-    _ = send("bo", "join 1\n")
+    Begun { red_key: key, began, .. } = begin_game()
 
+    // Red is away for 100 ms and back for 100. This has the time run out while Red is away, so that
+    // no reply ends in that news.
+    wait(100ms)
     var last_lines = List<Text>()
     while checkpoint().at - began < 5500 {
       close("ann")
@@ -1249,15 +1264,11 @@ test "going and returning never restarts a clock, and the time left is never neg
 }
 
 // Returns all that arrives until somebody's time is up.
-fn await_time_up(connection: Str) -> Text {
-  write_bytes_until(connection, "", 10m, reply => reply.contains("Time is up")).bytes().utf8_lossy()
-}
+fn await_time_up(connection: Str) -> Text { send_until(connection, "", "Time is up", 10m) }
 
 test "a lapsed player's turns are skipped until they return, and stay lost" with scenarios {
   with_options("--move-time 4s", () => {
-    key = key_in(send("ann", "new 2 3 3\n"))
-    began = checkpoint().at
-    _ = send("bo", "join 1\n")
+    Begun { red_key: key, began, .. } = begin_game(turns: 3)
     close("ann")
     expect await_time_up("bo").contains("\nTime is up for red.\n")
     expect 4000 <= checkpoint().at - began <= 5100  // A reply is read for 100 ms.
@@ -1270,12 +1281,12 @@ test "a lapsed player's turns are skipped until they return, and stay lost" with
   })
 }
 
-fn push_time_with_red_lapsed() -> ignorable SeatKeys {
-  keys = begin_game()
+fn push_time_with_red_lapsed() -> ignorable Begun {
+  game = begin_game()
   close("ann")
   _ = await_time_up("bo")
   expect send("bo", "pass\n").ends_with("\nTime to push, in secret. Waiting for blue.\n")
-  keys
+  game
 }
 
 test "a lapsed player's push isn't awaited" with scenarios {
@@ -1287,9 +1298,9 @@ test "a lapsed player's push isn't awaited" with scenarios {
 
 test "a lapsed player who returns while pushes are open is awaited again" with scenarios {
   with_options("--move-time 4s", () => {
-    keys = push_time_with_red_lapsed()
+    game = push_time_with_red_lapsed()
     status = "Time to push, in secret. Waiting for red, blue.\n"
-    expect rejoin("ann", keys.red).ends_with("{status}You have 3s left.\n")
+    expect rejoin("ann", game.red_key).ends_with("{status}You have 3s left.\n")
     expect receive("bo") == "red is back.\n{status}"
     expect send("bo", "push H6 E\n")
       == "blue has chosen a push.\nTime to push, in secret. Waiting for red.\n"
@@ -1298,28 +1309,29 @@ test "a lapsed player who returns while pushes are open is awaited again" with s
 
 test "a game with nobody connected waits for them" with scenarios {
   with_options("--move-time 2s", () => {
-    keys = begin_game(turns: 3)
+    game = begin_game(turns: 3)
     for name in ["ann", "bo"] { close(name) }
     wait(1s)
-    expect rejoin("ann", keys.red).contains("\nYou are red. Turn 1 of 3: red may stand 3 pieces.\n")
+    expect rejoin("ann", game.red_key)
+      .contains("\nYou are red. Turn 1 of 3: red may stand 3 pieces.\n")
   })
 }
 
 test "a game ends unscored once everyone has lapsed" with scenarios {
   with_options("--move-time 2s", () => {
-    keys = begin_game(turns: 3)
+    game = begin_game(turns: 3)
     for name in ["ann", "bo"] { close(name) }
     wait(8s)
-    expect rejoin("ann", keys.red) == no_such_key and rejoin("bo", keys.blue) == no_such_key
+    expect rejoin("ann", game.red_key) == no_such_key and rejoin("bo", game.blue_key) == no_such_key
   })
 }
 
 test "a game ends unscored when the last who hasn't lapsed leaves, even at the push"
     with scenarios {
   with_options("--move-time 4s", () => {
-    keys = push_time_with_red_lapsed()
+    game = push_time_with_red_lapsed()
     expect send("bo", "leave\n") == "You left the game.\n"
-    expect rejoin("ann", keys.red) == no_such_key
+    expect rejoin("ann", game.red_key) == no_such_key
   })
 }
 
@@ -1338,15 +1350,15 @@ fn end_without_red() -> Text {
 
 test "a key gives a missed ending at once and as often as asked, and seats nobody" with scenarios {
   with_server(() => {
-    keys = build_to_an_oasis()
+    game = build_to_an_oasis()
     ending = end_without_red()
     expect ending.starts_with("Game 1 is over.\nred pushes H6 E.\n")
     expect ending.ends_with("\nWater: red 0, blue 12.\nGame over: blue wins.\n")
 
-    for key in [keys.red, keys.blue, keys.red] { expect rejoin("ann", key) == ending }
-    expect rejoin("ann", "x") == no_such_key and rejoin("ann", keys.red, "2") == no_such_key
+    for key in [game.red_key, game.blue_key, game.red_key] { expect rejoin("ann", key) == ending }
+    expect rejoin("ann", "x") == no_such_key and rejoin("ann", game.red_key, "2") == no_such_key
     expect send("ann", "map\n") == not_seated and receive("bo") == ""
-    expect send("ann", "new 2\nrejoin 1 {keys.red}\n").ends_with("you're already in a game\n")
+    expect send("ann", "new 2\nrejoin 1 {game.red_key}\n").ends_with("you're already in a game\n")
   })
 }
 
@@ -1360,7 +1372,7 @@ fn score_quick_games(first: Int, last: Int) {
 
 test "the 100 most recently scored games are kept, whenever they were opened" with scenarios {
   with_server(() => {
-    keys = build_to_an_oasis()
+    game = build_to_an_oasis()
     newest = each(1, 4)
     score_quick_games(2, newest)
     ending = end_without_red()
@@ -1368,57 +1380,58 @@ test "the 100 most recently scored games are kept, whenever they were opened" wi
     // A game that isn't scored doesn't count.
     _ = send("cy", "new 2\nleave\n")
     score_quick_games(newest + 2, newest + 100)
-    expect rejoin("ann", keys.red) == ending and rejoin("ann", keys.blue) == ending
+    expect rejoin("ann", game.red_key) == ending and rejoin("ann", game.blue_key) == ending
     score_quick_games(newest + 101, newest + 101)
-    expect rejoin("ann", keys.red) == no_such_key and rejoin("ann", keys.blue) == no_such_key
+    expect rejoin("ann", game.red_key) == no_such_key
+      and rejoin("ann", game.blue_key) == no_such_key
   })
 }
 
 test "a game is scored when the time to push runs out, even with nobody connected" with scenarios {
   with_server(() => {
-    keys = build_to_an_oasis()
+    game = build_to_an_oasis()
     (line, verdict) = each(("push H6 E\n", "blue wins"), ("", "nobody reached an oasis"))
     _ = send("ann", line)
     for name in ["ann", "bo"] { close(name) }
     wait(301s)
 
-    ending = rejoin("ann", keys.red)
+    ending = rejoin("ann", game.red_key)
     expect ending.starts_with("Game 1 is over.\n") and ending.ends_with("Game over: {verdict}.\n")
-    expect rejoin("bo", keys.blue) == ending
+    expect rejoin("bo", game.blue_key) == ending
   })
 }
 
 test "a player who ends a game by leaving doesn't get its ending" with scenarios {
   with_server(() => {
-    keys = build_to_an_oasis()
+    game = build_to_an_oasis()
     _ = send("ann", "push H6 E\n")
     close("ann")
     _ = send("bo", "leave\n")
-    expect rejoin("bo", keys.blue) == no_such_key
-    expect rejoin("ann", keys.red).ends_with("Game over: blue wins.\n")
+    expect rejoin("bo", game.blue_key) == no_such_key
+    expect rejoin("ann", game.red_key).ends_with("Game over: blue wins.\n")
   })
 }
 
 test "a lapsed player gets the ending" with scenarios {
   with_options("--move-time 4s", () => {
-    keys = push_time_with_red_lapsed()
+    game = push_time_with_red_lapsed()
     ending = missed_ending(watch("bo", "push H6 E\n"))
-    expect rejoin("ann", keys.red) == ending
+    expect rejoin("ann", game.red_key) == ending
   })
 }
 
 test "a wrong key of any length gets the same refusal, even past the limit on a line"
     with scenarios {
   with_server(() => {
-    keys = begin_game()
+    game = begin_game()
     for size in [21, 247, 248, 249, 5000, 100_000] {
-      key = keys.red.pad_end(size, 'x')
+      key = game.red_key.pad_end(size, 'x')
       expect rejoin("cy", key) == no_such_key
       expect rejoin("bo", key) == "error: you're already in a game\n"
     }
 
     expect rejoin("cy", "é".repeat(200)) == no_such_key
-    expect rejoin("cy", keys.red.pad_end(300)) == "error: that line is too long\n"
+    expect rejoin("cy", game.red_key.pad_end(300)) == "error: that line is too long\n"
     expect receive("ann") == ""
   })
 }
@@ -1442,10 +1455,10 @@ test "a player who stops reading outlasts 10,000 returns, and then learns the tr
     with scenarios {
   set_time_limit(120s)
   with_server(() => {
-    keys = begin_game()
+    game = begin_game()
     close("ann")
-    return_and_drop(keys.red, 9999)
-    _ = rejoin("ann", keys.red)
+    return_and_drop(game.red_key, 9999)
+    _ = rejoin("ann", game.red_key)
     _ = send("ann", "domino I6 WE\n")
     wait(3m)
 
@@ -1462,12 +1475,12 @@ test "a player who stops reading outlasts 10,000 returns, and then learns the tr
 fn read_after_returns(times: Int) -> List<Text> {
   var heard = ""
   with_server(() => {
-    keys = begin_game()
+    game = begin_game()
     for (pause, line) in [(0s, "domino I6 WE\n"), (610s, "push I6 E\n"), (70s, "")] {
       close("ann")
-      return_and_drop(keys.red, times)
+      return_and_drop(game.red_key, times)
       wait(pause)
-      _ = send("ann", "rejoin 1 {keys.red}\n{line}")
+      _ = send("ann", "rejoin 1 {game.red_key}\n{line}")
     }
 
     heard = catch_up("bo")
@@ -1503,26 +1516,26 @@ test "however often another player returns, a late reader misses no other news" 
 test "a player who falls too far behind in the game itself is away, and can return" with scenarios {
   set_time_limit(120s)
   with_server(() => {
-    keys = begin_game(turns: 50)
+    game = begin_game(turns: 50)
     close("ann")
-    return_and_drop(keys.red, 1500)  // An empty socket would take most of this game's 110 KB.
-    var heard = rejoin("ann", keys.red)
+    return_and_drop(game.red_key, 1500)  // An empty socket would take most of this game's 110 KB.
+    var heard = rejoin("ann", game.red_key)
     while not heard.contains("blue is cut off.\n") {
       expect heard.ends_with("red may stand 3 pieces.\n") or heard.starts_with("Welcome back.")
       heard = send("ann", "pass\n") + await_time_up("ann")
     }
 
-    expect rejoin("bo-2", keys.blue).starts_with("Welcome back.\n")
+    expect rejoin("bo-2", game.blue_key).starts_with("Welcome back.\n")
     expect receive("ann").starts_with("blue is back.\n")
   })
 }
 
 test "a return that races the last push gets the ending, one way or the other" with scenarios {
   with_server(() => {
-    keys = build_to_an_oasis()
+    game = build_to_an_oasis()
     _ = send("ann", "push H6 E\n")
     close("ann")
-    lines = [("ann", "rejoin 1 {keys.red}\n"), ("bo", "push I6 E\n")]
+    lines = [("ann", "rejoin 1 {game.red_key}\n"), ("bo", "push I6 E\n")]
     replies = simulate(only: [], () => tasks.map(lines, ((name, line)) => watch(name, line)))
     expect replies[0].cut_text("red pushes").1 == replies[1].cut_text("red pushes").1
     expect replies[0].ends_with("Game over: blue wins.\n")
@@ -1606,9 +1619,7 @@ test "three pieces can be taken back in each turn" with scenarios {
 test "a player who returns in their turn can take a piece back, and the clock runs on"
     with scenarios {
   with_options("--move-time 4s", () => {
-    key = key_in(send("ann", "new 2 1 3\n"))
-    began = checkpoint().at
-    _ = send("bo", "join 1\n")
+    Begun { red_key: key, began, .. } = begin_game()
     _ = send("ann", "domino I6 WE\ndomino J6 WN\n")
     close("ann")
     _ = rejoin("ann", key)
@@ -1628,10 +1639,10 @@ test "a player who returns in their turn can take a piece back, and the clock ru
 
 test "returning or taking over a seat gives no fourth undo" with scenarios {
   with_server(() => {
-    keys = begin_game()
+    game = begin_game()
     _ = send("ann", "{"domino I6 WE\nundo\n".repeat(3)}domino I6 WE\n")
     if each(true, false) { close("ann") }
-    _ = rejoin("ann-2", keys.red)
+    _ = rejoin("ann-2", game.red_key)
     expect send("ann-2", "undo\n") == no_undos_left
   })
 }
@@ -1717,9 +1728,9 @@ test "an undo that races the clock either counts in full or changes nothing" wit
 
 test "when two connections race to undo for one seat, the piece is taken back once" with scenarios {
   with_server(() => {
-    keys = begin_game()
+    game = begin_game()
     expect send("ann", "domino I6 WE\n") == receive("bo")
-    lines = [("ann", "undo\n"), ("ann-2", "rejoin 1 {keys.red}\nundo\n")]
+    lines = [("ann", "undo\n"), ("ann-2", "rejoin 1 {game.red_key}\nundo\n")]
     replies = simulate(only: [], () => tasks.map(lines, ((name, line)) => send(name, line)))
     expect replies[0].ends_with(not_seated) != replies[1].ends_with(nothing_to_undo)
     expect receive("bo")
@@ -1731,7 +1742,7 @@ const too_many_games = "error: the server has too many games\n"
 
 test "at the limit on games, only a new one is refused, until one is scored" with scenarios {
   with_options("--max-games 2", () => {
-    keys = begin_game()
+    game = begin_game()
     for name in ["ann", "bo"] { close(name) }
     _ = send("host", "new 3\n")
     _ = receive("cy")
@@ -1740,11 +1751,11 @@ test "at the limit on games, only a new one is refused, until one is scored" wit
     expect send("host", "new 2\n") == "error: you're already in a game\n"
     expect send("cy", "join 2\n").starts_with("You are blue.\n")
 
-    _ = send("ann", "rejoin 1 {keys.red}\npass\n")
-    _ = send("bo", "rejoin 1 {keys.blue}\npass\npush H6 E\n")
+    _ = send("ann", "rejoin 1 {game.red_key}\npass\n")
+    _ = send("bo", "rejoin 1 {game.blue_key}\npass\npush H6 E\n")
     expect not send("ann", "push H6 E\n").contains("error")
     expect send("di", "new 2\n").contains("red joins game 3: ")
-    ending = rejoin("ed", keys.red)
+    ending = rejoin("ed", game.red_key)
     expect ending.starts_with("Game 1 is over.\nred pushes H6 E.\nblue pushes H6 E.\n")
     expect ending.ends_with("Game over: nobody reached an oasis.\n")
   })
@@ -1988,7 +1999,7 @@ fn SlowGame.red_view(self) -> Text {
 // Returns all that Blue has been sent, apart from its key and the news of Red's returns.
 fn SlowGame.read_the_rest(self) -> List<Text> {
   heard = @heard.utf8_lossy() + (read_all(@blue) else panic("blue was disconnected"))
-  without_returns(heard.replace(key_in(heard), "KEY").lines().map(line => copy line))
+  without_returns(lines_without_key(heard))
 }
 
 test "an opponent who keeps returning can't hold back a slow reader's moves" with scenarios {
@@ -2127,15 +2138,14 @@ test "a client whose own replies fill its socket gets them all, if it keeps read
 }
 
 // All that any connection has been sent, and each game and key that `new` or `join` gave.
-data Wiretap { heard: Text = "", keys: List<(Text, Text)> = [] }
+data Wiretap { heard: Text = "", passes: List<SeatPass> = [] }
 
 fn Wiretap.send(edit self, connection: Str, line: Str) {
   reply = write_bytes(connection, "{line}\n", 200ms)
   text = reply.bytes().utf8_lossy()
   @heard.add(text)
   if (line.starts_with("new ") or line.starts_with("join ")) and text.contains("You are ") {
-    id = text.cut_text("come back with: rejoin ").1?.words().first() else panic("no game")
-    @keys.push((copy id, key_in(text)))
+    @passes.push(seat_pass_in(text))
   }
 
   if reply.is_closed() { close(connection) }
@@ -2146,14 +2156,14 @@ fn Wiretap.drop(edit self, connection: Str) {
   close(connection)
 }
 
-fn Wiretap.rejoin(edit self, connection: Str, key_index: Int) {
-  (id, key) = @keys[key_index]
-  @send(connection, "rejoin {id} {key}")
+fn Wiretap.rejoin(edit self, connection: Str, index: Int) {
+  SeatPass { game, key } = @passes[index]
+  @send(connection, "rejoin {game} {key}")
 }
 
 // Each key's own reply accounts for one.
 fn Wiretap.expect_no_leak(self) {
-  for (_, key) in @keys { expect @heard.lower_ascii().count(key) == 1 }
+  for pass in @passes { expect @heard.lower_ascii().count(pass.key) == 1 }
 }
 
 test "in a game for four, nobody is sent a key but the one that their seat came with"
@@ -2187,7 +2197,7 @@ test "in a game for four, nobody is sent a key but the one that their seat came 
       tap.send("onlooker", "games")
     }
 
-    expect tap.keys.size == 4 and tap.heard.count("Game over: ") == 8
+    expect tap.passes.size == 4 and tap.heard.count("Game over: ") == 8
     tap.expect_no_leak()
   })
 }
@@ -2200,10 +2210,10 @@ fn tap_a_crowd(seed: Int) -> Text {
   tap.send(names[0], "new 4 1 3")
   for _ in 0..150 {
     name = names[rng.below(6)]
-    recent = tap.keys.size - 1 - rng.below(min(tap.keys.size, 4))
+    recent = tap.passes.size - 1 - rng.below(min(tap.passes.size, 4))
     match rng.below(14) {
       0 => tap.send(name, "new {[2, 3, 4, 4, 4][rng.below(5)]} 1 3")
-      1..=4 => tap.send(name, "join {tap.keys[recent].0}")
+      1..=4 => tap.send(name, "join {tap.passes[recent].game}")
       5 | 6 => tap.rejoin(name, recent)
       7 => tap.drop(name)
       8 => tap.send(name, ["leave", "quit", "games", "help", "rejoin 1 x"][rng.below(5)])
