@@ -336,26 +336,6 @@ test "the collapse is played at four ticks a second, and other clients carry on"
   })
 }
 
-test "a shutdown hurries a collapse, so that its players learn who won" with scenarios {
-  with_server(() => {
-    build_to_an_oasis()
-    _ = send("ann", "push H6 E\n")
-    _ = send("bo", "push H6 E\n")
-    send_sigterm()
-    expect watch("bo").contains("Game over: blue wins.\n")
-  })
-}
-
-test "a shutdown hurries a slow collapse too" with scenarios {
-  with_options("--tick 5s", () => {
-    build_to_an_oasis()
-    _ = send("ann", "push H6 E\n")
-    _ = send("bo", "push H6 E\n")
-    send_sigterm()
-    expect watch("bo").contains("Game over: blue wins.\n")
-  })
-}
-
 test "at any pace and any point in a collapse, a shutdown shows all the rest at once"
     with scenarios {
   var whole = ""
@@ -366,6 +346,7 @@ test "at any pace and any point in a collapse, a shutdown shows all the rest at 
     whole = watch("bo", "push H6 E\n")
   })
 
+  expect whole.ends_with("Game over: blue wins.\n")
   tick = each(250ms, 2s, 5s, 1m)
   with_options("--tick {tick}", () => {
     build_to_an_oasis()
