@@ -3,45 +3,25 @@
 import net
 import random
 import tasks
-import server/scenarios { checkpoint, close, send_sigterm, wait, write_bytes, write_bytes_until }
+import server/scenarios { checkpoint, close, send_sigterm, wait, write_bytes }
 import ./field { Color }
 import ./picture
 import ./referee { Action, Referee }
+import ./scenes/clients {
+  SeatPass, await_time_up, catch_up, connect_and_send, key_in, lines_without_key, no_such_key,
+  not_seated, read_all, receive, rejoin, seat_pass_in, send, send_until, taken_over, too_many_games,
+  watch,
+}
+import ./scenes/setups {
+  Begun, begin_game, build_to_an_oasis, build_to_four_oases, come_and_go, four_players,
+  push_time_with_red_lapsed, return_and_drop,
+}
 
-fn with_server(scenario: fn()) { with_options("", scenario) }
+pub fn with_server(scenario: fn()) { with_options("", scenario) }
 
-fn with_options(options: Str, scenario: fn()) {
+pub fn with_options(options: Str, scenario: fn()) {
   arguments = "--listen 127.0.0.1:8090 {options}"
   scenarios.run(main, settings: arguments.words().list(), scenario)
-}
-
-// Sends text on the named connection, which stays open, and returns what arrives within a second.
-fn send(connection: Str, text: Str) -> Text {
-  write_bytes(connection, text, 1s).bytes().utf8_lossy()
-}
-
-fn receive(connection: Str) -> Text { send(connection, "") }
-
-// Sends text, and returns all that arrives until `marker` does, or the time limit has passed.
-fn send_until(connection: Str, text: Str, marker: Str, limit: Duration) -> Text {
-  write_bytes_until(connection, text, limit, reply => reply.contains(marker)).bytes().utf8_lossy()
-}
-
-// The two words that `rejoin` needs.
-data SeatPass { game: Text, key: Text }
-
-// Finds them in a reply to `new` or `join`.
-fn seat_pass_in(reply: Str) -> SeatPass {
-  rest = reply.cut_text("come back with: rejoin ").1 else panic("no seat was given")
-  [game, key, ..] = rest.words().list() else panic("no key")
-  SeatPass { game, key }
-}
-
-fn key_in(reply: Str) -> Text { seat_pass_in(reply).key }
-
-// Keys are random, so two runs can only be compared without them.
-fn lines_without_key(heard: Str) -> List<Text> {
-  heard.replace(key_in(heard), "KEY").lines().map(line => copy line)
 }
 
 test "a client is greeted, may mistype, and can quit" with scenarios {
@@ -140,18 +120,6 @@ test "a silent client is dropped from the lobby, but not from a seat" with scena
   })
 }
 
-// `began` is when Blue's join was sent, in milliseconds.
-data Begun { red_key: Text, blue_key: Text, began: Int }
-
-// Ann is red and Bo is blue. This map has oases at D4, K4, L8 and elsewhere.
-fn begin_game(turns: Int = 1) -> ignorable Begun {
-  red_key = key_in(send("ann", "new 2 {turns} 3\n"))
-  began = checkpoint().at
-  blue_key = key_in(send("bo", "join 1\n"))
-  _ = receive("ann")
-  Begun { red_key, blue_key, began }
-}
-
 test "players build in turn, and see each other's pieces" with scenarios {
   with_server(() => {
     begin_game()
@@ -187,18 +155,6 @@ test "a game goes on without a player who quits or stays away in their turn" wit
     expect receive("bo").ends_with("Turn 1 of 1: blue may stand 3 pieces.\n")
   })
 }
-
-// Red builds most of the way to the oasis at K4, and Blue finishes the line from two sides.
-fn build_to_an_oasis() -> ignorable Begun {
-  game = begin_game()
-  _ = send("ann", "domino I6 WE\ndomino J6 WN\ndomino J5 SE\n")
-  _ = send("bo", "domino K5 WN\nfork J5 SEN\ndomino J4 SE\n")
-  _ = receive("ann")
-  game
-}
-
-// Sends text, and returns all that arrives until the end of the game.
-fn watch(connection: Str, text: Str = "") -> Text { send_until(connection, text, "Game over", 5m) }
 
 test "a whole game is played, and its players can start another" with scenarios {
   with_server(() => {
@@ -260,22 +216,6 @@ test "a crossing shows who runs east and west, and then who runs north and south
     expect ending.contains("\n{award} WINS the oasis at K4\n")
     expect drawn_at_k5(ending) == fallen
   })
-}
-
-const four_players: List<Text> = ["ann", "bo", "cy", "di"]
-
-// In two turns, each color builds its own line from the hub to an oasis.
-fn build_to_four_oases() {
-  _ = send("ann", "new 4 2 3\n")
-  for name in four_players[1..] { _ = send(name, "join 1\n") }
-  _ = send("ann", "domino I6 WE\ndomino J6 WN\ndomino J5 SE\n")
-  _ = send("bo", "domino H5 SN\ndomino H4 SN\ndomino H3 SW\n")
-  _ = send("cy", "domino G6 EW\ndomino F6 EW\ndomino E6 EN\n")
-  _ = send("di", "domino H7 NS\ndomino H8 NS\ndomino H9 NE\n")
-  _ = send("ann", "domino K5 WN\npass\n")
-  _ = send("bo", "domino G3 EW\ndomino F3 EN\npass\n")
-  _ = send("cy", "domino E5 SN\ndomino E4 SW\npass\n")
-  _ = send("di", "domino I9 WE\ndomino J9 WS\npass\n")
 }
 
 test "four different pushes all count, and four equal scores share the win" with scenarios {
@@ -647,20 +587,6 @@ test "games says how many older games it doesn't show, and they can be joined" w
   })
 }
 
-// A stranger joins game 1 and leaves it, this many hundred times, and reads their own replies.
-fn come_and_go(hundreds: Int, stranger: Str = "stranger") {
-  for _ in 0..hundreds {
-    expect send(stranger, "join 1\nleave\n".repeat(100)).count("You left the game.\n") == 100
-  }
-}
-
-// Returns all that's waiting for a client, who has to be still connected.
-fn catch_up(connection: Str) -> Text {
-  reply = write_bytes_until(connection, "", 2s, _ => false)
-  expect not reply.is_closed()
-  reply.bytes().utf8_lossy()
-}
-
 test "a host who stops reading keeps their game, and then learns the true count" with scenarios {
   set_time_limit(120s)
   with_server(() => {
@@ -706,26 +632,6 @@ test "a host who keeps up is told of each join and each leave" with scenarios {
       expect catch_up("ann") == (joined + left).repeat(200)
     }
   })
-}
-
-// Unlike a named connection, this one can send without reading.
-fn connect_and_send(text: Str) -> net.Conn {
-  socket = net.connect("127.0.0.1", scenarios.port)
-  socket.add(text)
-  wait(1s)
-  socket
-}
-
-// Returns all that's waiting on a socket, or none if the server has ended the connection.
-fn read_all(socket: net.Conn) -> Text? {
-  var bytes = List<u8>()
-  loop {
-    match tasks.limit_waits(1s, () => Net.read(socket, edit bytes, 1 << 16)) {
-      :ok(_) => {}
-      :timed_out => return bytes.utf8_lossy()
-      else => return none
-    }
-  }
 }
 
 type Sequel = still_waiting | one_joins | game_begins | game_ends | host_leaves
@@ -1069,16 +975,6 @@ test "the referee also predicts random games whose players take pieces back" wit
   expect games.any(game => not game.taken_back.is_empty() and game.ending().contains(" WINS "))
 }
 
-const no_such_key = "error: no seat has that key\n"
-const not_seated = "error: you aren't in a game (try: games, join or new)\n"
-const taken_over = "Your seat was taken over by another connection.\n"
-
-// Returns the reply, without the greeting that a new connection gets.
-fn rejoin(connection: Str, key: Str, game: Str = "1") -> Text {
-  reply = send(connection, "rejoin {game} {key}\n")
-  copy reply.cut_text("games or new 2\n").1 else reply
-}
-
 test "a key takes over a seat that's still connected, and the others hear nothing" with scenarios {
   with_server(() => {
     game = begin_game()
@@ -1244,9 +1140,6 @@ test "going and returning never restarts a clock, and the time left is never neg
   })
 }
 
-// Returns all that arrives until somebody's time is up.
-fn await_time_up(connection: Str) -> Text { send_until(connection, "", "Time is up", 10m) }
-
 test "a lapsed player's turns are skipped until they return, and stay lost" with scenarios {
   with_options("--move-time 4s", () => {
     Begun { red_key: key, began, .. } = begin_game(turns: 3)
@@ -1260,14 +1153,6 @@ test "a lapsed player's turns are skipped until they return, and stay lost" with
     if each(true, false) { close("ann") }
     expect send("bo", "pass\n").ends_with("\nTurn 3 of 3: red may stand 3 pieces.\n")
   })
-}
-
-fn push_time_with_red_lapsed() -> ignorable Begun {
-  game = begin_game()
-  close("ann")
-  _ = await_time_up("bo")
-  expect send("bo", "pass\n").ends_with("\nTime to push, in secret. Waiting for blue.\n")
-  game
 }
 
 test "a lapsed player's push isn't awaited" with scenarios {
@@ -1415,21 +1300,6 @@ test "a wrong key of any length gets the same refusal, even past the limit on a 
     expect rejoin("cy", game.red_key.pad_end(300)) == "error: that line is too long\n"
     expect receive("ann") == ""
   })
-}
-
-// Red, who is away, returns and drops this many times, and reads their own replies.
-fn return_and_drop(key: Str, times: Int) {
-  for _ in 0..times {
-    socket = net.connect("127.0.0.1", scenarios.port)
-    socket.add("rejoin 1 {key}\n")
-    var reply = List<u8>()
-    while not reply.contains("You are red.") {
-      expect tasks.limit_waits(1s, () => Net.read(socket, edit reply, 1 << 12)) is :ok(_)
-    }
-
-    Net.close(socket)
-    _ = tasks.sleep(1ms)
-  }
 }
 
 test "a player who stops reading outlasts 10,000 returns, and then learns the true status"
@@ -1718,8 +1588,6 @@ test "when two connections race to undo for one seat, the piece is taken back on
       == "red takes back the domino at I6.\nTurn 1 of 1: red may stand 3 pieces.\n"
   })
 }
-
-const too_many_games = "error: the server has too many games\n"
 
 test "at the limit on games, only a new one is refused, until one is scored" with scenarios {
   with_options("--max-games 2", () => {
