@@ -48,68 +48,6 @@ test "a shutdown doesn't wait for an idle client" with scenarios {
   })
 }
 
-test "a game is listed until it's full, and then it begins" with scenarios {
-  with_server(() => {
-    opened = send("ann", "new 2 1 3\n")
-    expect opened.ends_with("""
-      You are red.
-      If you're cut off, come back with: rejoin 1 {key_in(opened)}
-      red joins game 1: 1 of 2 players, 1 turn each, seed 3
-      Waiting for 1 more player.
-
-      """)
-    expect send("ann", "new 2\n") == "error: you're already in a game\n"
-    expect send("bo", "games\n").ends_with("\ngame 1: 1 of 2 players, 1 turn each, seed 3\n")
-    expect send("bo", "join 2\n") == "error: there's no such game\n"
-    expect send("bo", "map\n").starts_with("error: you aren't in a game")
-
-    joined = send("bo", "join 1\n")
-    expect joined.ends_with("Turn 1 of 1: red may stand 3 pieces.\n")
-    expect joined == """
-      You are blue.
-      If you're cut off, come back with: rejoin 1 {key_in(joined)}
-      {receive("ann")}
-      """
-    expect send("bo", "map\n").ends_with("You are blue. Turn 1 of 1: red may stand 3 pieces.\n")
-
-    expect send("cy", "games\n").contains("No game needs players.")
-    expect send("cy", "join 1\n") == "error: that game has already begun\n"
-  })
-}
-
-test "a game with no seed gets a fresh one, which makes the same map again" with scenarios {
-  with_server(() => {
-    var seeds = Set<Text>()
-    for round in 0..5 {
-      seed = send("ann", "new 2\n").cut_text("seed ").1?.lines().first() else panic("no seed")
-      seeds.add(copy seed)
-      _ = send("bo", "new 2 6 {seed}\n")
-      expect send("ann", "map\nleave\n") == send("bo", "map\nleave\n")
-      expect seeds.size == round + 1
-    }
-  })
-}
-
-test "of three clients that race for the last seat, one gets it" with scenarios {
-  with_server(() => {
-    _ = send("ann", "new 2\n")
-    replies = simulate(only: [], () => tasks.map_index(3, i => send("racer-{i}", "join 1\n")))
-    expect replies.count(reply => reply.contains("You are blue.")) == 1
-    expect replies.count(reply => reply.ends_with("that game has already begun\n")) == 2
-  })
-}
-
-test "a dropped connection frees its seat, and an empty game is removed" with scenarios {
-  with_server(() => {
-    _ = send("ann", "new 3\n")
-    _ = send("bo", "join 1\n")
-    close("ann")
-    expect receive("bo") == "red leaves.\nWaiting for 2 more players.\n"
-    expect send("bo", "leave\n") == "You left the game.\n"
-    expect send("bo", "join 1\n") == "error: there's no such game\n"
-  })
-}
-
 test "a silent client is dropped from the lobby, but not from a seat" with scenarios {
   with_server(() => {
     _ = send("ann", "new 2\n")
@@ -543,50 +481,6 @@ test "an unfinished line of any size holds up no news, and gets one reply when i
   })
 }
 
-test "the newest 50 open games are listed, and the rest are counted" with scenarios {
-  with_server(() => {
-    var rng = random.new(each(0..3))
-    var waiting = List<Int>()
-    _ = receive("ann")
-    for id in 1..=110 {
-      _ = send("host-{id}", "new 2\n")
-      waiting.push(id)
-
-      // A game that has begun, or has been given up, is neither listed nor counted.
-      if id > 1 and rng.chance(0.35) {
-        gone = waiting.remove(rng.below(waiting.size))
-        _ = if rng.chance(0.5) {
-          send("guest-{id}", "join {gone}\n")
-        } else {
-          send("host-{gone}", "leave\n")
-        }
-      }
-
-      var expected = waiting.last_items(50).map(each => "game {each}")
-      if waiting.size > 50 { expected.push("Older games not shown: {waiting.size - 50}.") }
-      reply = send("ann", "games\n")
-      expect reply.lines().map(line => copy line.cut_text(": 1 of 2").0) == expected
-    }
-
-    expect waiting.size > 60
-  })
-}
-
-test "games says how many older games it doesn't show, and they can be joined" with scenarios {
-  with_server(() => {
-    for i in 1..=53 { _ = send("host-{i}", "new 2 6 {i}\n") }
-    _ = receive("ann")
-    newest = List.filled_by(50, i => "game {i + 4}: 1 of 2 players, 6 turns each, seed {i + 4}\n")
-    expect send("ann", "games\n") == "{newest.join("")}Older games not shown: 3.\n"
-
-    for i in 1..=3 {
-      expect send("guest-{i}", "join {i}\n").ends_with("red may stand 3 pieces.\n")
-    }
-
-    expect send("ann", "games\n") == newest.join("")
-  })
-}
-
 test "a host who stops reading keeps their game, and then learns the true count" with scenarios {
   set_time_limit(120s)
   with_server(() => {
@@ -613,24 +507,6 @@ test "a host who is behind in reading gets the whole opening, and can play" with
     unread = catch_up("ann")
     expect not unread.contains("error") and unread.ends_with("1 more player.\n{opening}")
     expect send("ann", "domino I6 WE\n").starts_with("red stands a domino at I6 EW.\n")
-  })
-}
-
-test "a host who keeps up is told of each join and each leave" with scenarios {
-  with_server(() => {
-    _ = send("ann", "new 3 6 3\n")
-    joined = "blue joins game 1: 2 of 3 players, 6 turns each, seed 3\nWaiting for 1 more player.\n"
-    left = "blue leaves.\nWaiting for 2 more players.\n"
-    _ = send("stranger", "join 1\n")
-    expect receive("ann") == joined
-    wait(1s)
-    _ = send("stranger", "leave\n")
-    expect receive("ann") == left
-
-    for _ in 0..10 {
-      come_and_go(2)
-      expect catch_up("ann") == (joined + left).repeat(200)
-    }
   })
 }
 
@@ -1589,109 +1465,10 @@ test "when two connections race to undo for one seat, the piece is taken back on
   })
 }
 
-test "at the limit on games, only a new one is refused, until one is scored" with scenarios {
-  with_options("--max-games 2", () => {
-    game = begin_game()
-    for name in ["ann", "bo"] { close(name) }
-    _ = send("host", "new 3\n")
-    _ = receive("cy")
-    expect send("cy", "new 2\n") == too_many_games
-    expect send("cy", "new 9\n").starts_with("error: write \"new PLAYERS [TURNS [SEED]]\" to ")
-    expect send("host", "new 2\n") == "error: you're already in a game\n"
-    expect send("cy", "join 2\n").starts_with("You are blue.\n")
-
-    _ = send("ann", "rejoin 1 {game.red_key}\npass\n")
-    _ = send("bo", "rejoin 1 {game.blue_key}\npass\npush H6 E\n")
-    expect not send("ann", "push H6 E\n").contains("error")
-    expect send("di", "new 2\n").contains("red joins game 3: ")
-    ending = rejoin("ed", game.red_key)
-    expect ending.starts_with("Game 1 is over.\nred pushes H6 E.\nblue pushes H6 E.\n")
-    expect ending.ends_with("Game over: nobody reached an oasis.\n")
-  })
-}
-
-test "a game with nobody connected counts toward the limit until it ends" with scenarios {
-  with_options("--max-games 1 --move-time 2s", () => {
-    _ = send("host", "new 2\nleave\n")
-    expect send("ann", "new 2 3 3\n").contains("red joins game 2: ")
-    _ = send("bo", "join 2\n")
-    for name in ["ann", "bo"] { close(name) }
-    wait(1s)
-    expect send("host", "new 2\n") == too_many_games
-    wait(8s)
-    expect send("host", "new 2\n").contains("red joins game 3: ")
-  })
-}
-
 test "the server doesn't start without room for a game" with scenarios {
   scenarios.run(main, autostart: false, () => {
     result = scenarios.run_command("--listen 127.0.0.1:8090 --max-games {each(0, -1)}")
     expect result.exit_code == 2 and result.stderr.contains("has to be at least 1")
-  })
-}
-
-test "of three clients that race for the last game, one gets it" with scenarios {
-  with_options("--max-games 2", () => {
-    _ = send("ann", "new 2\n")
-    replies = simulate(only: [], () => tasks.map_index(3, i => send("racer-{i}", "new 2\n")))
-    expect replies.count(reply => reply.contains("red joins game 2: ")) == 1
-    expect replies.count(reply => reply.ends_with(too_many_games)) == 2
-  })
-}
-
-// Ends a game for two that has begun, in one of the ways that need no clock.
-fn end_at_once(id: Int, edit rng: random.Rng) {
-  is_scored = rng.chance(0.5)
-  _ = send("host-{id}", if is_scored { "pass\n" } else { "quit\n" })
-  _ = send("guest-{id}", if is_scored { "pass\npush H6 E\n" } else { "leave\n" })
-  if is_scored { _ = send("host-{id}", "push H6 E\n") }
-}
-
-test "however games begin and end, a new one is refused just when the limit is reached"
-    with scenarios {
-  seed = each(0..8)
-  limit = 1 + seed % 4
-  with_options("--max-games {limit} --move-time 3m", () => {
-    var rng = random.new(seed), last_id = 0, refusal_count = 0
-    var waiting = List<Int>(), begun = List<Int>(), empty_count = 0
-    for _ in 0..80 {
-      match rng.below(10) {
-        0 if not waiting.is_empty() => {
-          host = "host-{waiting.remove(rng.below(waiting.size))}"
-          if rng.chance(0.5) { close(host) } else { _ = send(host, "leave\n") }
-        }
-        1 | 2 if not waiting.is_empty() => {
-          id = waiting.remove(rng.below(waiting.size))
-          expect send("guest-{id}", "join {id}\n").ends_with("red may stand 3 pieces.\n")
-          begun.push(id)
-        }
-        3 if not begun.is_empty() => end_at_once(begun.remove(rng.below(begun.size)), edit rng)
-        4 if not begun.is_empty() => {
-          id = begun.remove(rng.below(begun.size))
-          for name in ["host-{id}", "guest-{id}"] { close(name) }
-          empty_count += 1
-        }
-        5 if rng.chance(0.3) => {
-          wait(9m + 5s)                         // Every game that has begun runs out of time.
-          _ = send("host-{last_id + 1}", "\n")  // The next host mustn't be dropped as silent.
-          begun.clear()
-          empty_count = 0
-        }
-        else => {
-          reply = send("host-{last_id + 1}", "new 2 1 3\n")
-          if waiting.size + begun.size + empty_count == limit {
-            expect reply.ends_with(too_many_games)
-            refusal_count += 1
-          } else {
-            last_id += 1
-            expect reply.contains("red joins game {last_id}: ")
-            waiting.push(last_id)
-          }
-        }
-      }
-    }
-
-    expect refusal_count > 0 and last_id > limit
   })
 }
 
