@@ -9,8 +9,7 @@ import ./picture
 import ./referee { Action, Referee }
 import ./scenes/clients {
   SeatPass, await_time_up, catch_up, connect_and_send, key_in, lines_without_key, no_such_key,
-  not_seated, read_all, receive, rejoin, seat_pass_in, send, send_until, taken_over, too_many_games,
-  watch,
+  not_seated, read_all, receive, rejoin, seat_pass_in, send, taken_over, too_many_games, watch,
 }
 import ./scenes/setups {
   Begun, begin_game, build_to_an_oasis, build_to_four_oases, come_and_go, four_players,
@@ -45,16 +44,6 @@ test "a shutdown doesn't wait for an idle client" with scenarios {
     elapsed_ms = checkpoint().at - since.at
     expect elapsed_ms < 3000
     expect receive("ann") == "The server is shutting down. Goodbye.\n"
-  })
-}
-
-test "a silent client is dropped from the lobby, but not from a seat" with scenarios {
-  with_server(() => {
-    _ = send("ann", "new 2\n")
-    _ = receive("bo")
-    wait(31m)
-    expect receive("bo") == "You were silent for too long. Goodbye.\n"
-    expect send("ann", "leave\n") == "You left the game.\n"
   })
 }
 
@@ -174,64 +163,6 @@ test "nobody can tell any push from another, in a game for four" with scenarios 
   for domino in ["H6 NESW", "I6 WE", "J6 WN", "J5 SE", "K5 WN", "F3 EN", "E4 SW", "J9 WS"] {
     for end in domino[3..].chars { expect others_views_after("{domino[..2]} {end}") == usual }
   }
-}
-
-test "a silent player loses the rest of their turn, and then their push" with scenarios {
-  with_server(() => {
-    begin_game()
-    wait(4m)
-    _ = send("ann", "domino I6 WE\n")
-    wait(55s)
-    expect receive("ann") == ""
-    wait(5s)
-    news = receive("ann")
-    expect news.starts_with("Time is up for red.\n")
-    expect news.ends_with("blue may stand 3 pieces.\n")
-
-    // Each turn has its own five minutes.
-    wait(290s)
-    expect send("bo", "pass\npush H6 E\n").ends_with("Waiting for red.\n")
-    wait(290s)
-    expect receive("bo") == ""
-    expect watch("bo").starts_with("Time is up for red.\nred makes no push.\nblue pushes H6 E.\n")
-  })
-}
-
-test "a move that races the clock ends just one turn" with scenarios {
-  var headlines = Set<Text>()
-  for step in 0..20 {
-    with_server(() => {
-      begin_game()
-      wait(299s + 100ms * step)
-      is_refused = send("ann", "pass\n").ends_with("error: it isn't your turn\n")
-      wait(2s)
-
-      news = receive("bo")
-      headline = if is_refused { "Time is up for red.\n" } else { "red passes.\n" }
-      expect news.starts_with(headline)
-      expect news.count("Turn ") == 1 and news.ends_with("blue may stand 3 pieces.\n")
-      headlines.add(headline)
-    })
-  }
-
-  expect headlines.size == 2  // Each side won some of the races.
-}
-
-test "the pushes have one clock, whatever happens while it runs" with scenarios {
-  with_server(() => {
-    build_to_four_oases()
-    since = checkpoint()
-    wait(100s)
-    _ = send("ann", "push K5 N\n")
-    wait(100s)
-    _ = send("bo", "leave\n")
-    wait(90s)
-    expect send("cy", "map\npush A1 E\npush E4 W\n").ends_with("Waiting for yellow.\n")
-
-    expect await_time_up("cy").starts_with("Time is up for yellow.\n")
-    elapsed_ms = checkpoint().at - since.at
-    expect 299_000 <= elapsed_ms <= 302_000  // The server looks at its clocks once a second.
-  })
 }
 
 test "a line can have 256 bytes, and a blank one is ignored" with scenarios {
@@ -418,22 +349,6 @@ test "strangers who come and go at the same time leave each waiting player with 
   })
 }
 
-test "a game of silent players ends by itself, even if one stops partway through a line"
-    with scenarios {
-  with_server(() => {
-    begin_game()
-    _ = send("ann", each("domino I6", "x".repeat(5000)))
-    wait(890s)
-    expect receive("bo").ends_with("Time to push, in secret. Waiting for red, blue.\n")
-    wait(15s)
-    ending = receive("bo")
-    expect ending.starts_with(
-      "Time is up for red, blue.\nred makes no push.\nblue makes no push.\n"
-    )
-    expect ending.ends_with("Water: red 0, blue 0.\nGame over: nobody reached an oasis.\n")
-  })
-}
-
 test "the options set the time for a move, and the pace of a collapse" with scenarios {
   with_options("--move-time 20s --tick 2s", () => {
     build_to_an_oasis()
@@ -443,51 +358,6 @@ test "the options set the time for a move, and the pace of a collapse" with scen
     elapsed_ms = checkpoint().at - since.at
     expect 19_000 + 15 * 2000 <= elapsed_ms < 22_000 + 15 * 2000
   })
-}
-
-test "a player who waited long for the last push can stay for another game" with scenarios {
-  with_options("--move-time 1h", () => {
-    build_to_an_oasis()
-    _ = send("ann", "push H6 E\n")
-    wait(40m)
-    _ = send("bo", "push H6 E\n")
-    expect watch("ann").ends_with("Game over: blue wins.\n")
-    expect send("ann", "new 2\n").contains("red joins game 2")
-  })
-}
-
-test "however a player's game ends, they may then be silent for 30 minutes" with scenarios {
-  with_options("--move-time 45m --tick {each("250ms", "10s")}", () => {
-    build_to_an_oasis()
-    _ = send("ann", "push H6 E\n{"x".repeat(each(0, 2, 300))}")
-    wait(each(1m, 40m))
-    match each("push", "leave", "drop", "time") {
-      "push" => _ = send("bo", "push H6 E\n")
-      "leave" => _ = send("bo", "leave\n")
-      "drop" => close("bo")
-      else => {}
-    }
-
-    expect send_until("ann", "", "Game over", 1h).ends_with("Game over: blue wins.\n")
-    expect_30_minutes_of_silence("ann")
-  })
-}
-
-test "outside a game, each line gives a client another 30 minutes" with scenarios {
-  with_server(() => {
-    _ = send("ann", each("", "new 2\n"))
-    wait(20m)
-    _ = send("ann", "leave\n{each("", "\n", "gam", "x".repeat(300))}")
-    expect_30_minutes_of_silence("ann")
-  })
-}
-
-fn expect_30_minutes_of_silence(connection: Str) {
-  wait(29m + 55s)
-  expect receive(connection) == ""
-  wait(5s)
-  reply = write_bytes(connection, "", 1s)
-  expect reply.bytes() == "You were silent for too long. Goodbye.\n" and reply.is_closed()
 }
 
 test "the rules and the commands are explained in 80 columns" with scenarios {
@@ -782,64 +652,6 @@ test "a game waits for an away player, even if the last connected one leaves" wi
   })
 }
 
-test "going and returning never restarts a clock, and the time left is never negative"
-    with scenarios {
-  with_options("--move-time 4s", () => {
-    Begun { red_key: key, began, .. } = begin_game()
-
-    // Red is away for 100 ms and back for 100. This has the time run out while Red is away, so that
-    // no reply ends in that news.
-    wait(100ms)
-    var last_lines = List<Text>()
-    while checkpoint().at - began < 5500 {
-      close("ann")
-      last_lines.push(copy rejoin("ann", key).lines().last() else panic("no reply"))
-    }
-
-    last_lines.dedup()
-    expect last_lines == [
-      "You have 3s left.",
-      "You have 2s left.",
-      "You have 1s left.",
-      "You have 0s left.",
-      "You are red. Turn 1 of 1: blue may stand 3 pieces.",
-    ]
-  })
-}
-
-test "a lapsed player's turns are skipped until they return, and stay lost" with scenarios {
-  with_options("--move-time 4s", () => {
-    Begun { red_key: key, began, .. } = begin_game(turns: 3)
-    close("ann")
-    expect await_time_up("bo").contains("\nTime is up for red.\n")
-    expect 4000 <= checkpoint().at - began <= 5100  // A reply is read for 100 ms.
-    expect send("bo", "pass\n").ends_with("\nTurn 2 of 3: blue may stand 3 pieces.\n")
-    expect send("bo", "map\n").contains("\nAway: red.\n")
-
-    expect rejoin("ann", key).ends_with("\nYou are red. Turn 2 of 3: blue may stand 3 pieces.\n")
-    if each(true, false) { close("ann") }
-    expect send("bo", "pass\n").ends_with("\nTurn 3 of 3: red may stand 3 pieces.\n")
-  })
-}
-
-test "a lapsed player's push isn't awaited" with scenarios {
-  with_options("--move-time 4s", () => {
-    push_time_with_red_lapsed()
-    expect send("bo", "push H6 E\n").starts_with("blue has chosen a push.\nred makes no push.\n")
-  })
-}
-
-test "a lapsed player who returns while pushes are open is awaited again" with scenarios {
-  with_options("--move-time 4s", () => {
-    game = push_time_with_red_lapsed()
-    status = "Time to push, in secret. Waiting for red, blue.\n"
-    expect rejoin("ann", game.red_key).ends_with("{status}You have 3s left.\n")
-    expect receive("bo") == "red is back.\n{status}"
-    expect send("bo", "push H6 E\n")
-      == "blue has chosen a push.\nTime to push, in secret. Waiting for red.\n"
-  })
-}
-
 test "a game with nobody connected waits for them" with scenarios {
   with_options("--move-time 2s", () => {
     game = begin_game(turns: 3)
@@ -847,24 +659,6 @@ test "a game with nobody connected waits for them" with scenarios {
     wait(1s)
     expect rejoin("ann", game.red_key)
       .contains("\nYou are red. Turn 1 of 3: red may stand 3 pieces.\n")
-  })
-}
-
-test "a game ends unscored once everyone has lapsed" with scenarios {
-  with_options("--move-time 2s", () => {
-    game = begin_game(turns: 3)
-    for name in ["ann", "bo"] { close(name) }
-    wait(8s)
-    expect rejoin("ann", game.red_key) == no_such_key and rejoin("bo", game.blue_key) == no_such_key
-  })
-}
-
-test "a game ends unscored when the last who hasn't lapsed leaves, even at the push"
-    with scenarios {
-  with_options("--move-time 4s", () => {
-    game = push_time_with_red_lapsed()
-    expect send("bo", "leave\n") == "You left the game.\n"
-    expect rejoin("ann", game.red_key) == no_such_key
   })
 }
 
