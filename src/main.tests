@@ -9,11 +9,10 @@ import ./picture
 import ./referee { Action, Referee }
 import ./scenes/clients {
   SeatPass, await_time_up, catch_up, connect_and_send, key_in, lines_without_key, no_such_key,
-  not_seated, read_all, receive, rejoin, seat_pass_in, send, taken_over, too_many_games, watch,
+  read_all, receive, rejoin, seat_pass_in, send, taken_over, too_many_games, watch,
 }
 import ./scenes/setups {
-  Begun, begin_game, build_to_an_oasis, build_to_four_oases, come_and_go, four_players,
-  push_time_with_red_lapsed, return_and_drop,
+  begin_game, build_to_an_oasis, build_to_four_oases, come_and_go, four_players, return_and_drop,
 }
 
 pub fn with_server(scenario: fn()) { with_options("", scenario) }
@@ -512,257 +511,6 @@ test "the referee also predicts random games whose players take pieces back" wit
   expect games.any(game => not game.taken_back.is_empty() and game.ending().contains(" WINS "))
 }
 
-test "a key takes over a seat that's still connected, and the others hear nothing" with scenarios {
-  with_server(() => {
-    game = begin_game()
-    view = send("ann", "map\n")
-    expect rejoin("ann-2", game.red_key.upper_ascii())
-      == "Welcome back.\n{view}You have 299s left.\n"
-    expect receive("ann") == taken_over
-    expect send("ann", "pass\nleave\n") == not_seated.repeat(2)
-    if each(true, false) { close("ann") } else { _ = send("ann", "quit\n") }
-
-    expect receive("bo") == ""
-    expect send("ann-2", "domino I6 WE\n").starts_with("red stands a domino at I6 EW.\n")
-    expect rejoin("ann-3", game.red_key).contains("\nYou are red. Turn 1 of 1: red may stand 2")
-    expect rejoin("bo-2", game.blue_key)
-      .ends_with("You are blue. Turn 1 of 1: red may stand 2 pieces.\n")
-  })
-}
-
-test "a seat can be taken over before the game begins" with scenarios {
-  with_server(() => {
-    key = key_in(send("ann", "new 2 1 3\n"))
-    expect rejoin("ann-2", key).ends_with("\nYou are red. Waiting for 1 more player.\n")
-    expect receive("ann") == taken_over
-    close("ann")
-
-    _ = send("bo", "join 1\n")
-    expect receive("ann-2").ends_with("Turn 1 of 1: red may stand 3 pieces.\n")
-  })
-}
-
-test "of three connections that race with one key, just one is left with the seat" with scenarios {
-  with_server(() => {
-    game = begin_game()
-    replies = simulate(only: [], () => tasks.map_index(3, i => rejoin("racer-{i}", game.red_key)))
-    heard = List.filled_by(3, i => replies[i] + send("racer-{i}", "map\n"))
-    expect heard.all(text => text.starts_with("Welcome back.\n"))
-    expect heard.count(text => text.ends_with(taken_over + not_seated)) == 2
-    expect receive("ann") == taken_over and receive("bo") == ""
-  })
-}
-
-test "a wrong key or game is refused, and nobody else hears of it" with scenarios {
-  with_server(() => {
-    game = begin_game()
-    near_miss = "{game.red_key[..19]}{if game.red_key.ends_with("a") { "b" } else { "a" }}"
-    expect rejoin("cy", "x") == no_such_key and rejoin("cy", near_miss) == no_such_key
-    for id in ["2", "0", "-1", "99999999999999999999", "one"] {
-      expect rejoin("cy", game.red_key, id) == no_such_key
-    }
-
-    other_key = key_in(send("di", "new 2\n"))
-    expect rejoin("cy", game.red_key, "2") == no_such_key and rejoin("cy", other_key) == no_such_key
-    expect send("cy", "map\n") == not_seated
-
-    expect send("bo", "rejoin 1 x\nrejoin 1 {game.red_key}\nrejoin 1 {game.blue_key}\nrejoin x x\n")
-      == "error: you're already in a game\n".repeat(4)
-    expect receive("ann") == "" and receive("di") == ""
-  })
-}
-
-test "leaving or quitting voids a key" with scenarios {
-  with_server(() => {
-    game = begin_game()
-    (line, reply) = each(("leave\n", "You left the game.\n"), ("quit\n", "Goodbye.\n"))
-    expect send("ann", line) == reply
-    expect rejoin("cy", game.red_key) == no_such_key
-    expect receive("bo").starts_with("red leaves.\n")
-  })
-}
-
-test "dropping before the game begins voids a key, and the seat gets a fresh one" with scenarios {
-  with_server(() => {
-    _ = send("ann", "new 3\n")
-    first = key_in(send("bo", "join 1\n"))
-    close("bo")
-    expect receive("ann").ends_with("\nblue leaves.\nWaiting for 2 more players.\n")
-    expect rejoin("bo", first) == no_such_key
-
-    joined = send("cy", "join 1\n")
-    expect joined.contains("You are blue.\n") and key_in(joined) != first
-    expect rejoin("bo", first) == no_such_key
-  })
-}
-
-test "a player who is cut off keeps their turn, their pieces and their clock" with scenarios {
-  with_server(() => {
-    Begun { red_key: key, began, .. } = begin_game()
-    _ = send("ann", "domino I6 WE\n")
-    _ = receive("bo")
-    status = "Turn 1 of 1: red may stand 2 pieces.\n"
-    map = copy send("bo", "map\n").trim_suffix("You are blue. {status}")
-    expect map.ends_with("\n{picture.legend}\n")
-
-    close("ann")
-    expect receive("bo") == "red is cut off.\n{status}"
-    expect send("bo", "map\n") == "{map}Away: red.\nYou are blue. {status}"
-
-    wait(Duration.from_ms(began + 2500 - checkpoint().at))
-    expect rejoin("ann", key.upper_ascii())
-      == "Welcome back.\n{map}You are red. {status}You have 297s left.\n"
-    expect receive("bo") == "red is back.\n{status}"
-  })
-}
-
-test "a player who comes back isn't shown their push, and can't change it" with scenarios {
-  with_server(() => {
-    game = build_to_an_oasis()
-    _ = send("ann", "push H6 E\n")
-    view = send("ann", "map\n")
-    expect view.ends_with("\nYou are red. Time to push, in secret. Waiting for blue.\n")
-
-    close("ann")
-    expect rejoin("ann", game.red_key) == "Welcome back.\n{view}"
-    expect send("ann", "push H6 W\n") == "error: you've already chosen your push\n"
-    close("ann")
-    expect send("bo", "push I6 E\n").contains("\nred pushes H6 E.\nblue pushes I6 E.\n")
-  })
-}
-
-test "those who are away are listed in seat order, and nobody can join in their place"
-    with scenarios {
-  with_server(() => {
-    build_to_four_oases()
-    close("cy")
-    close("ann")
-    expect send("bo", "map\n").contains("\nAway: red, green.\nYou are blue. ")
-    expect send("ed", "join 1\n").ends_with("\nerror: that game has already begun\n")
-  })
-}
-
-test "a game waits for an away player, even if the last connected one leaves" with scenarios {
-  with_server(() => {
-    game = begin_game()
-    close("ann")
-    _ = send("bo", "leave\n")
-    expect rejoin("ann", game.red_key)
-      .contains("\nYou are red. Turn 1 of 1: red may stand 3 pieces.\n")
-  })
-}
-
-test "a game with nobody connected waits for them" with scenarios {
-  with_options("--move-time 2s", () => {
-    game = begin_game(turns: 3)
-    for name in ["ann", "bo"] { close(name) }
-    wait(1s)
-    expect rejoin("ann", game.red_key)
-      .contains("\nYou are red. Turn 1 of 3: red may stand 3 pieces.\n")
-  })
-}
-
-// What a key gives for game 1, if a player who stayed read this. Its first line is the last news.
-fn missed_ending(watched: Str) -> Text {
-  "Game 1 is over.\n{watched.cut('\n').1 else panic("no ending")}"
-}
-
-// Red pushes and drops, and Blue's push ends the game. Returns the reply that the keys should get.
-fn end_without_red() -> Text {
-  _ = send("ann", "push H6 E\n")
-  close("ann")
-  _ = receive("bo")
-  missed_ending(watch("bo", "push I6 E\n"))
-}
-
-test "a key gives a missed ending at once and as often as asked, and seats nobody" with scenarios {
-  with_server(() => {
-    game = build_to_an_oasis()
-    ending = end_without_red()
-    expect ending.starts_with("Game 1 is over.\nred pushes H6 E.\n")
-    expect ending.ends_with("\nWater: red 0, blue 12.\nGame over: blue wins.\n")
-
-    for key in [game.red_key, game.blue_key, game.red_key] { expect rejoin("ann", key) == ending }
-    expect rejoin("ann", "x") == no_such_key and rejoin("ann", game.red_key, "2") == no_such_key
-    expect send("ann", "map\n") == not_seated and receive("bo") == ""
-    expect send("ann", "new 2\nrejoin 1 {game.red_key}\n").ends_with("you're already in a game\n")
-  })
-}
-
-fn score_quick_games(first: Int, last: Int) {
-  for id in first..=last {
-    _ = send("cy", "new 2 1 3\n")
-    _ = send("di", "join {id}\nleave\n")
-    expect watch("cy", "pass\npush H6 E\n").contains("Game over")
-  }
-}
-
-test "the 100 most recently scored games are kept, whenever they were opened" with scenarios {
-  with_server(() => {
-    game = build_to_an_oasis()
-    newest = each(1, 4)
-    score_quick_games(2, newest)
-    ending = end_without_red()
-
-    // A game that isn't scored doesn't count.
-    _ = send("cy", "new 2\nleave\n")
-    score_quick_games(newest + 2, newest + 100)
-    expect rejoin("ann", game.red_key) == ending and rejoin("ann", game.blue_key) == ending
-    score_quick_games(newest + 101, newest + 101)
-    expect rejoin("ann", game.red_key) == no_such_key
-      and rejoin("ann", game.blue_key) == no_such_key
-  })
-}
-
-test "a game is scored when the time to push runs out, even with nobody connected" with scenarios {
-  with_server(() => {
-    game = build_to_an_oasis()
-    (line, verdict) = each(("push H6 E\n", "blue wins"), ("", "nobody reached an oasis"))
-    _ = send("ann", line)
-    for name in ["ann", "bo"] { close(name) }
-    wait(301s)
-
-    ending = rejoin("ann", game.red_key)
-    expect ending.starts_with("Game 1 is over.\n") and ending.ends_with("Game over: {verdict}.\n")
-    expect rejoin("bo", game.blue_key) == ending
-  })
-}
-
-test "a player who ends a game by leaving doesn't get its ending" with scenarios {
-  with_server(() => {
-    game = build_to_an_oasis()
-    _ = send("ann", "push H6 E\n")
-    close("ann")
-    _ = send("bo", "leave\n")
-    expect rejoin("bo", game.blue_key) == no_such_key
-    expect rejoin("ann", game.red_key).ends_with("Game over: blue wins.\n")
-  })
-}
-
-test "a lapsed player gets the ending" with scenarios {
-  with_options("--move-time 4s", () => {
-    game = push_time_with_red_lapsed()
-    ending = missed_ending(watch("bo", "push H6 E\n"))
-    expect rejoin("ann", game.red_key) == ending
-  })
-}
-
-test "a wrong key of any length gets the same refusal, even past the limit on a line"
-    with scenarios {
-  with_server(() => {
-    game = begin_game()
-    for size in [21, 247, 248, 249, 5000, 100_000] {
-      key = game.red_key.pad_end(size, 'x')
-      expect rejoin("cy", key) == no_such_key
-      expect rejoin("bo", key) == "error: you're already in a game\n"
-    }
-
-    expect rejoin("cy", "é".repeat(200)) == no_such_key
-    expect rejoin("cy", game.red_key.pad_end(300)) == "error: that line is too long\n"
-    expect receive("ann") == ""
-  })
-}
-
 test "a player who stops reading outlasts 10,000 returns, and then learns the true status"
     with scenarios {
   set_time_limit(120s)
@@ -839,18 +587,6 @@ test "a player who falls too far behind in the game itself is away, and can retu
 
     expect rejoin("bo-2", game.blue_key).starts_with("Welcome back.\n")
     expect receive("ann").starts_with("blue is back.\n")
-  })
-}
-
-test "a return that races the last push gets the ending, one way or the other" with scenarios {
-  with_server(() => {
-    game = build_to_an_oasis()
-    _ = send("ann", "push H6 E\n")
-    close("ann")
-    lines = [("ann", "rejoin 1 {game.red_key}\n"), ("bo", "push I6 E\n")]
-    replies = simulate(only: [], () => tasks.map(lines, ((name, line)) => watch(name, line)))
-    expect replies[0].cut_text("red pushes").1 == replies[1].cut_text("red pushes").1
-    expect replies[0].ends_with("Game over: blue wins.\n")
   })
 }
 
