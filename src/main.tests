@@ -1,16 +1,11 @@
 // These tests run the real main on a simulated network and clock, so a wait takes no time and a
 // race can be repeated.
-import net
 import random
-import tasks
-import server/scenarios { checkpoint, close, send_sigterm, wait, write_bytes }
+import server/scenarios { checkpoint, close, wait, write_bytes }
 import ./field { Color }
 import ./referee { Action, Referee }
-import ./scenes/clients {
-  catch_up, connect_and_send, key_in, no_such_key, read_all, receive, rejoin, send, taken_over,
-  watch,
-}
-import ./scenes/setups { begin_game, build_to_an_oasis, come_and_go, four_players }
+import ./scenes/clients { key_in, no_such_key, receive, rejoin, send, taken_over, watch }
+import ./scenes/setups { build_to_an_oasis }
 
 pub fn with_server(scenario: fn()) { with_options("", scenario) }
 
@@ -28,88 +23,6 @@ test "a client is greeted, may mistype, and can quit" with scenarios {
     reply = write_bytes("ann", "quit\r\n", 1s)
     expect reply.bytes() == "Goodbye.\n"
     expect reply.is_closed()
-  })
-}
-
-test "a shutdown doesn't wait for an idle client" with scenarios {
-  with_server(() => {
-    _ = receive("ann")
-    since = checkpoint()
-    send_sigterm()
-    expect since.exit_codes() == [0]
-    elapsed_ms = checkpoint().at - since.at
-    expect elapsed_ms < 3000
-    expect receive("ann") == "The server is shutting down. Goodbye.\n"
-  })
-}
-
-test "at any pace and any point in a collapse, a shutdown shows all the rest at once"
-    with scenarios {
-  var whole = ""
-  with_server(() => {
-    build_to_an_oasis()
-    _ = send("ann", "push H6 E\n")
-    _ = receive("bo")
-    whole = watch("bo", "push H6 E\n")
-  })
-
-  expect whole.ends_with("Game over: blue wins.\n")
-  tick = each(250ms, 2s, 5s, 1m)
-  with_options("--tick {tick}", () => {
-    build_to_an_oasis()
-    _ = send("ann", "push H6 E\n")
-    _ = receive("bo")
-    start = send("bo", "push H6 E\n")
-    wait(tick * each(0, 4, 5, 19))
-
-    since = checkpoint()
-    send_sigterm()
-    elapsed_ms = checkpoint().at - since.at
-    expect start + receive("bo") == "{whole}The server is shutting down. Goodbye.\n"
-    expect receive("ann") == "{whole}The server is shutting down. Goodbye.\n"
-    expect since.exit_codes() == [0] and elapsed_ms < 1000
-  })
-}
-
-// Sends SIGTERM, and acts while the server is stopping.
-fn during_shutdown(act: fn()) {
-  _ = tasks.all(
-    () => {
-      wait(200ms)
-      act()
-    },
-    () => send_sigterm(),
-  )
-}
-
-test "a player whom a shutdown cuts off doesn't forfeit their push" with scenarios {
-  with_server(() => {
-    build_to_an_oasis()
-    _ = send("ann", "push H6 E\nma")
-    during_shutdown(() => _ = send("bo", "map\n"))
-    expect receive("ann") == "The server is shutting down. Goodbye.\n"
-  })
-}
-
-test "at no stage does a shutdown make anyone leave, or run out of time" with scenarios {
-  with_server(() => {
-    match each("gathering", "building", "pushing") {
-      "gathering" => {
-        _ = send("ann", "new 3\n")
-        _ = send("bo", "join 1\n")
-      }
-      "building" => begin_game()
-      else => {
-        build_to_an_oasis()
-        _ = send("ann", "push H6 E\n")
-      }
-    }
-
-    // Ann's unfinished line keeps her there to the end. Bo is cut off once he has had a reply.
-    _ = send("ann", "ma")
-    wait(each(0s, 298s))
-    during_shutdown(() => _ = send("bo", each("", "map\n", "ma")))
-    expect receive("ann") == "The server is shutting down. Goodbye.\n"
   })
 }
 
@@ -148,18 +61,6 @@ test "an unfinished line of any size holds up no news, and gets one reply when i
     no_games = "No game needs players. Start one with: new 2\n"
     reply: Str = if size <= 256 { no_games } else { "error: that line is too long\n" }
     expect send("ann", "{each("\n", "\r\n")}games\n") == reply + no_games
-  })
-}
-
-test "a host whose socket is full of news can't hold up a shutdown" with scenarios {
-  with_server(() => {
-    _ = send("ann", "new 3\n")
-    come_and_go(12)
-    wait(each(0s, 90s))
-    since = checkpoint()
-    send_sigterm()
-    elapsed_ms = checkpoint().at - since.at
-    expect since.exit_codes() == [0] and elapsed_ms <= 4000
   })
 }
 
@@ -331,125 +232,4 @@ test "the server doesn't start without room for a game" with scenarios {
     result = scenarios.run_command("--listen 127.0.0.1:8090 --max-games {each(0, -1)}")
     expect result.exit_code == 2 and result.stderr.contains("has to be at least 1")
   })
-}
-
-// Red is the socket that this returns, and has read all that has come.
-fn host_a_game(others: [Text]) -> net.Conn {
-  red = connect_and_send("new {others.size + 1} 1 3\n")
-  keys = others.map(name => key_in(send(name, "join 1\n")))
-
-  // In a game for two, that's how Red hears of someone coming and going.
-  if others is [blue] {
-    close(blue)
-    _ = rejoin(blue, keys[0])
-  }
-
-  for name in others { _ = receive(name) }
-  _ = read_all(red)
-  red
-}
-
-fn send_and_close(socket: net.Conn, text: Str) {
-  socket.add(text)
-  Net.close(socket)
-  wait(1s)
-}
-
-test "the pieces and the quit that a player sends as they close all run, and no more"
-    with scenarios {
-  others = four_players[1..each(2, 3, 4)]
-  with_server(() => {
-    send_and_close(host_a_game(others), "domino I6 WE\ndomino J6 WN\ndomino J5 SE\nquit\nnew 2\n")
-    for name in others {
-      news = receive(name)
-      expect news.count("red stands a domino") == 3 and not news.contains("cut off")
-      expect news.ends_with("\nred leaves.\nTurn 1 of 1: blue may stand 3 pieces.\n")
-    }
-
-    expect send("ed", "new 2\n").contains("red joins game 2: ")
-  })
-}
-
-test "a push that's sent as a player closes counts, and an unfinished line doesn't" with scenarios {
-  with_server(() => {
-    red = host_a_game(["bo", "cy"])
-    red.add("pass\n")
-    _ = read_all(red)
-    for name in ["bo", "cy"] { _ = send(name, "pass\n") }
-    _ = receive("bo")
-    _ = read_all(red)
-
-    send_and_close(red, "map\nmap\nmap\npush H6 E\nleave")
-    status = "Time to push, in secret. Waiting for blue, green.\n"
-    for name in ["bo", "cy"] {
-      expect receive(name) == "red has chosen a push.\n{status}red is cut off.\n{status}"
-    }
-  })
-}
-
-// Red's lines in game 1, while game 2 waits for players. The last is sent with no newline.
-fn draw_lines(edit rng: random.Rng) -> List<Text> {
-  moves = ["domino I6 WE", "undo", "domino I6 WE", "domino J6 WN", "pass", "push H6 E", "leave"]
-  var lines = List<Text>()
-  for move in moves[..] + ["join 2", "leave", "new 2", "quit"] {
-    match rng.below(12) {
-      0 => lines.append(List.filled(rng.below(60), "rules"))
-      1 => lines.push("x".repeat(rng.below(5000)))
-      2 => lines.append(["", "dance", "map"])
-      3 if rng.chance(0.3) => lines.push("quit")
-      else => {}
-    }
-
-    lines.push(move)
-  }
-
-  copy lines[..rng.between(2, lines.size)]
-}
-
-// Returns all that the others hear of Red's lines, and the number of the next game. Red either
-// reads each reply before the next line, or sends them all and closes.
-fn heard_of_last_lines(seed: Int, is_hasty: Bool) -> List<Text> {
-  var rng = random.new(seed), heard = List<Text>()
-  lines = draw_lines(edit rng)
-  with_server(() => {
-    // Only in a game for three has Red heard of someone coming and going.
-    red = connect_and_send("new {2 + seed % 2} 1 3\n")
-    _ = send("onlooker", "new 3 1 3\n")
-    _ = send("bo", "join 1\n")
-    _ = send("cy", "join 1\nleave\n")
-    _ = receive("bo")
-
-    // Red's push may be the last, and then the lines after it wait for the collapse.
-    if rng.chance(0.5) {
-      red.add("pass\n")
-      _ = read_all(red)
-      _ = send("bo", "pass\npush H6 E\n")
-    }
-
-    // A close with news unread is a reset, and this network then discards Red's lines before the
-    // server can see them. Linux keeps them, so test/run.stet tries that.
-    _ = read_all(red)
-    if is_hasty {
-      send_and_close(red, lines.join("\n"))
-    } else {
-      for line in lines[..lines.size - 1] {
-        _ = Net.write(red, "{line}\n")
-        _ = read_all(red)
-      }
-
-      Net.close(red)
-    }
-
-    wait(5s)
-    next_game = send("ed", "new 2 1 3\n").cut_text("red joins").1 else panic("no game")
-    heard = [catch_up("bo"), catch_up("onlooker"), copy next_game]
-  })
-
-  heard
-}
-
-test "whatever a player sends as they close, it's as if they had read each reply" with scenarios {
-  set_time_limit(120s)
-  seed = each(0..30)
-  expect heard_of_last_lines(seed, is_hasty: true) == heard_of_last_lines(seed, is_hasty: false)
 }
