@@ -29,3 +29,19 @@ test "the server doesn't start without room for a game" with scenarios {
     expect result.exit_code == 2 and result.stderr.contains("has to be at least 1")
   })
 }
+
+test "the server doesn't start without an address, or with a bad time" with scenarios {
+  scenarios.run(main, autostart: false, () => {
+    arguments =
+      each("", "--listen 127.0.0.1:8090 --tick fast", "--listen 127.0.0.1:8090 --move-time 999ms")
+    expect scenarios.run_command(arguments).exit_code == 2
+  })
+}
+
+test "a second server on the same port gives up, and the first carries on" with scenarios {
+  with_server(() => {
+    _ = send("ann", "new 2 1 3\n")
+    expect scenarios.run_command("--listen 127.0.0.1:8090").exit_code == 1
+    expect send("bo", "join 1\n").ends_with("\nTurn 1 of 1: red may stand 3 pieces.\n")
+  })
+}

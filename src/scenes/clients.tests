@@ -59,6 +59,10 @@ pub fn lines_without_key(heard: Str) -> List<Text> {
   heard.replace(key_in(heard), "KEY").lines().map(line => copy line)
 }
 
+pub fn ticks_in(ending: Str) -> List<Text> {
+  ending.lines().filter(line => line.starts_with("tick ")).map(line => copy line)
+}
+
 // Unlike a named connection, this one can send without reading.
 pub fn connect_and_send(text: Str) -> net.Conn {
   socket = net.connect("127.0.0.1", scenarios.port)

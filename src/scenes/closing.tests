@@ -3,7 +3,9 @@ import net
 import random
 import server/scenarios { close, wait }
 import ../main { with_server }
-import ./clients { catch_up, connect_and_send, key_in, read_all, receive, rejoin, send }
+import ./clients {
+  catch_up, connect_and_send, key_in, lines_without_key, read_all, receive, rejoin, send,
+}
 import ./setups { four_players }
 
 // Red is the socket that this returns, and has read all that has come.
@@ -125,4 +127,27 @@ test "whatever a player sends as they close, it's as if they had read each reply
   set_time_limit(120s)
   seed = each(0..30)
   expect heard_of_last_lines(seed, is_hasty: true) == heard_of_last_lines(seed, is_hasty: false)
+}
+
+test "a client that closes only its sending side gets every reply, but none to an unfinished line"
+    with scenarios {
+  with_server(() => {
+    client = net.connect("127.0.0.1", scenarios.port)
+    client.add("new 2 1 3\ngames\nleave\ngames\nnew 2")
+    Net.shutdown(client)
+    var heard = List<u8>()
+    while client.next() is some(bytes) { heard.append(bytes) }
+
+    expect lines_without_key(heard.utf8_lossy()) == [
+      "Welcome to Dominoes Across the Dunes. Try: rules, help, games or new 2",
+      "You are red.",
+      "If you're cut off, come back with: rejoin 1 KEY",
+      "red joins game 1: 1 of 2 players, 1 turn each, seed 3",
+      "Waiting for 1 more player.",
+      "game 1: 1 of 2 players, 1 turn each, seed 3",
+      "You left the game.",
+      "No game needs players. Start one with: new 2",
+    ]
+    expect send("bo", "new 2\n").contains("\nred joins game 2: ")
+  })
 }

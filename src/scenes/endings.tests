@@ -1,9 +1,9 @@
 // The endings that are kept for players who missed them.
 import tasks
-import server/scenarios { close, wait }
+import server/scenarios { checkpoint, close, wait }
 import ../main { with_options, with_server }
-import ./clients { no_such_key, not_seated, receive, rejoin, send, watch }
-import ./setups { build_to_an_oasis, push_time_with_red_lapsed }
+import ./clients { no_such_key, not_seated, receive, rejoin, send, ticks_in, watch }
+import ./setups { begin_game, build_to_an_oasis, push_time_with_red_lapsed }
 
 // What a key gives for game 1, if a player who stayed read this. Its first line is the last news.
 fn missed_ending(watched: Str) -> Text {
@@ -99,5 +99,27 @@ test "a return that races the last push gets the ending, one way or the other" w
     replies = simulate(only: [], () => tasks.map(lines, ((name, line)) => watch(name, line)))
     expect replies[0].cut_text("red pushes").1 == replies[1].cut_text("red pushes").1
     expect replies[0].ends_with("Game over: blue wins.\n")
+  })
+}
+
+test "a key gives the ending during the collapse, and a quit that waits for it voids nothing"
+    with scenarios {
+  with_options("--tick 1s", () => {
+    game = begin_game()
+    _ = send("ann", "domino I6 WE\npass\n")
+    _ = send("bo", "pass\n")
+    _ = send("ann", "push H6 E\n")
+    _ = receive("bo")
+
+    pushed_at = checkpoint().at
+    start = send("bo", "push H6 E\nquit\n")
+    ending = rejoin("bo-2", game.blue_key)
+    expect checkpoint().at - pushed_at < 1000
+    expect ticks_in(ending).last() == "tick 5: red I6 falls E"
+    expect ending.ends_with("\nGame over: nobody reached an oasis.\n")
+
+    expect missed_ending(start + watch("bo")) == "{ending}Goodbye.\n"
+    expect 5000 <= checkpoint().at - pushed_at <= 5200  // A reply is read for 100 ms.
+    expect rejoin("bo-2", game.blue_key) == ending
   })
 }

@@ -63,3 +63,23 @@ test "an unfinished line of any size holds up no news, and gets one reply when i
     expect send("ann", "{each("\n", "\r\n")}games\n") == reply + no_games
   })
 }
+
+test "odd bytes, tabs, leading zeros and extreme numbers are each read or refused" with scenarios {
+  with_server(() => {
+    _ = receive("ann")
+    expect write_bytes("ann", [0xFF, 0xFE, '\n'], 1s).bytes()
+      == "error: unknown command (try: help)\n"
+    expect send("ann", "NEW\t02\t01\t003\n")
+      .contains("\nred joins game 1: 1 of 2 players, 1 turn each, seed 3\n")
+
+    _ = send("ann", "leave\n")
+    expect send("ann", "new 2 1 9223372036854775808\n")
+      .starts_with("error: write \"new PLAYERS [TURNS [SEED]]\" to ")
+    expect send("ann", "new 4 50 9223372036854775807\n")
+      .contains("\nred joins game 2: 1 of 4 players, 50 turns each, seed 9223372036854775807\n")
+
+    _ = send("ann", "leave\n")
+    expect send("ann", "join 0\njoin -1\n") == "error: there's no such game\n".repeat(2)
+    expect send("ann", "join one\n") == "error: write \"join GAME\" to take a seat in a game\n"
+  })
+}

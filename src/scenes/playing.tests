@@ -2,7 +2,7 @@
 import tasks
 import server/scenarios { checkpoint, close, wait }
 import ../main { with_server }
-import ./clients { receive, send, watch }
+import ./clients { receive, send, ticks_in, watch }
 import ./setups { begin_game, build_to_an_oasis, build_to_four_oases }
 
 // Blue crosses red's domino at K5, which has these ends. Returns the map as it's time to push.
@@ -17,9 +17,12 @@ fn build_a_crossing(red_ends: Str) -> Text {
   send("ann", "map\n")
 }
 
-fn drawn_at_k5(text: Str) -> Text {
-  row = text.lines().first_where(line => line.starts_with(" 5 ")) else panic("no map")
-  copy row[53..58]
+// Returns the five characters that the last map in this text has for a cell, such as "K5".
+fn drawn_at(text: Str, cell: Str) -> Text {
+  label = "{cell[1..].pad_start(2)} "
+  row = text.lines().last_where(line => line.starts_with(label)) else panic("no map")
+  start = 3 + 5 * Int(cell[0] - 'A')
+  copy row[start..start + 5]
 }
 
 test "players build in turn, and see each other's pieces" with scenarios {
@@ -123,14 +126,14 @@ test "a crossing shows who runs east and west, and then who runs north and south
   )
   with_server(() => {
     view = build_a_crossing(red_ends)
-    expect drawn_at_k5(view) == standing
+    expect drawn_at(view, "K5") == standing
     expect view.contains("R2B is a crossing, where red runs east and west, and blue north")
     expect view.lines().all(line => line.size < 80)
 
     _ = send("ann", "push {push}\n")
     ending = watch("bo", "push {push}\n")
     expect ending.contains("\n{award} WINS the oasis at K4\n")
-    expect drawn_at_k5(ending) == fallen
+    expect drawn_at(ending, "K5") == fallen
   })
 }
 
@@ -211,5 +214,51 @@ test "the collapse is played at four ticks a second, and other clients carry on"
       .ends_with("Game over: blue wins.\ngame 2: 1 of 2 players, 6 turns each, seed 9\n")
     elapsed_ms = checkpoint().at - since.at
     expect 15 * 250 <= elapsed_ms < 16 * 250
+  })
+}
+
+test "each misfit is told why, and both dominoes of a crossing can be pushed" with scenarios {
+  with_server(() => {
+    begin_game()
+    _ = send("ann", "domino I6 WE\ndomino H5 SE\ndomino I5 WS\n")
+    _ = receive("bo")
+    for (line, reason) in [
+      ("domino K4 WE", "nothing can stand in an oasis"),
+      ("domino G6 WEN", "a domino has two ends, and a fork has three"),
+      ("crossing I5", "a crossing goes over a straight domino"),
+      ("fork I6 WNS", "a fork over a domino has to keep both of its ends"),
+    ] {
+      expect send("bo", "{line}\n") == "error: {reason}\n"
+    }
+
+    expect send("bo", "crossing I6\n")
+      == "blue stands a crossing at I6.\nTurn 1 of 1: blue may stand 2 pieces.\n"
+    expect send("bo", "fork I6 WEN\n") == "error: that cell is taken\n"
+
+    _ = send("bo", "pass\n")
+    _ = send("ann", "push I6 E\n")
+    ending = watch("bo", "push I6 N\n")
+    expect ticks_in(ending) == [
+      "tick 0: red I6 falls E, blue I6 falls N",
+      "tick 5: red I5 falls W",
+      "tick 7: red H5 falls S",
+      "tick 9: hub H6 falls ESW",
+    ]
+    expect drawn_at(ending, "I6") == "-r1b-"
+  })
+}
+
+test "two pushes of the hub one way and a third another way jam it" with scenarios {
+  with_server(() => {
+    _ = send("ann", "new 3 1 3\n")
+    for name in ["bo", "cy"] { _ = send(name, "join 1\n") }
+    for name in ["ann", "bo", "cy"] { _ = send(name, "pass\n") }
+    for name in ["ann", "bo"] { _ = send(name, "push H6 E\n") }
+    _ = receive("cy")
+
+    ending = watch("cy", "push H6 N\n")
+    expect ticks_in(ending) == ["tick 0: hub H6 jams"]
+    expect drawn_at(ending, "H6") == "-*X--"
+    expect ending.ends_with("Water: red 0, blue 0, green 0.\nGame over: nobody reached an oasis.\n")
   })
 }

@@ -129,3 +129,18 @@ test "games says how many older games it doesn't show, and they can be joined" w
     expect send("ann", "games\n") == newest.join("")
   })
 }
+
+test "a game outlasts its host, whose seat goes to the next to join" with scenarios {
+  with_server(() => {
+    first_key = key_in(send("ann", "new 3 1 3\n"))
+    _ = send("bo", "join 1\n")
+    _ = send("ann", "leave\n")
+    expect send("cy", "games\n").ends_with("\ngame 1: 1 of 3 players, 1 turn each, seed 3\n")
+    expect send("cy", "join 1\n").starts_with("You are red.\n")
+
+    joined = send("ann", "join 1\n")
+    expect joined.starts_with("You are green.\n") and key_in(joined) != first_key
+    expect joined.ends_with("\nTurn 1 of 1: red may stand 3 pieces.\n")
+    expect send("cy", "pass\n").contains("\nred passes.\n")
+  })
+}

@@ -2,7 +2,7 @@
 import tasks
 import server/scenarios { checkpoint, close, wait }
 import ../main { with_options, with_server }
-import ./clients { await_time_up, not_seated, receive, rejoin, send, watch }
+import ./clients { await_time_up, not_seated, receive, rejoin, send, ticks_in, watch }
 import ./setups { Begun, begin_game }
 
 const not_building = "error: this isn't the time to build\n"
@@ -64,7 +64,7 @@ test "a piece that was taken back can't be pushed, and plays no part in the coll
 
     _ = send("ann", "push H6 E\n")
     ending = watch("bo", "push H6 E\n")
-    expect ending.lines().last_where(line => line.starts_with("tick ")) == "tick 15: red J5 falls E"
+    expect ticks_in(ending).last() == "tick 15: red J5 falls E"
     expect ending.ends_with("Water: red 0, blue 0.\nGame over: nobody reached an oasis.\n")
   })
 }
