@@ -395,3 +395,36 @@ test "outside a game, a socket that's full of news still gets 30 minutes of sile
     expect (read_all(host) is none) == (minutes > 30)
   })
 }
+
+test "the time in a seat doesn't count toward those 30 minutes, even with a full socket"
+    with scenarios {
+  with_server(() => {
+    host = connect_and_send("new 3\n")
+    key = key_in(read_all(host) else panic("the host was disconnected"))
+    come_and_go(12)
+    wait(40m)
+    _ = rejoin("ann", key)
+    minutes = each(29, 32)
+    wait(1m * minutes)
+    expect (read_all(host) is none) == (minutes > 30)
+  })
+}
+
+test "after a quit, a socket that's full of news only gets a minute" with scenarios {
+  with_server(() => {
+    host = connect_and_send("new 3\n")
+    come_and_go(20)
+    host.add("{"rules\n".repeat(35)}quit\n")
+    wait(5s)
+
+    // Reading this much lets the server start on the batch that has the farewell, but not finish.
+    var heard = List<u8>()
+    read_size = each(0, 30_000)
+    while heard.size < read_size { _ = Net.read(host, edit heard, read_size - heard.size) }
+
+    pause = each(50s, 65s)
+    wait(pause)
+    while Net.read(host, edit heard, 1 << 16) is :ok(_) {}
+    expect heard.ends_with("\nGoodbye.\n") == (pause < 1m)
+  })
+}
