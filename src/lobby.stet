@@ -125,7 +125,7 @@ spec fn spares_others(before: Lobby, after: Lobby, actor: ClientId?) -> Bool {
     if other != actor and before.clients.get(other) is some(was) {
       after.clients.get(other) is some(now)
         and now.seat == was.seat
-        and now.outbox.is_last == was.outbox.is_last
+        and now.outbox.closed_by == was.outbox.closed_by
     }
   }
 }
@@ -194,7 +194,7 @@ fn Lobby.tell_skippable(edit self, edit tx: Tx, client: ClientId, lines: Str) {
 // The client's own task calls this, and ends the connection once it has sent the farewell.
 pub fn Lobby.quit(edit self, edit tx: Tx, client: ClientId) {
   if @clients.at(client).seat is some(seat) { @vacate(edit tx, seat) }
-  @clients.at_to_edit(client).outbox.end_with("Goodbye.")
+  @clients.at_to_edit(client).outbox.close(:quit)
 }
 
 fn Lobby.tell_room(edit self, edit tx: Tx, id: GameId, lines: Str, due: MonotonicTime? = none) {

@@ -8,10 +8,15 @@ const max_skippable_bytes = 64 << 10  // These don't count toward that.
 // Whole lines. Those of a collapse aren't sent until they're due.
 pub data Message { due: MonotonicTime?, text: Text, is_skippable: Bool }
 
+// Why an outbox takes no more lines. The connection ends once those that it has are sent.
+pub table CloseCause | last_line: Str {
+  quit               | "Goodbye."
+  overflow           | "error: you fell too far behind"
+}
+
 pub type Outbox {
   pub readonly messages: List<Message> = [],
-  pub readonly is_last: Bool = false,  // The connection ends once these have been sent.
-  pub readonly has_overflowed: Bool = false,
+  pub readonly closed_by: CloseCause? = none,
   byte_count: Int = 0,  // of the messages that aren't skippable
   skippable_byte_count: Int = 0,
 }
@@ -20,9 +25,11 @@ pub fn Outbox.new() -> Outbox { Outbox {} }
 
 pub fn Outbox.is_empty(self) -> Bool { @messages.is_empty() }
 
-// No line runs after a farewell, and one that's typed during a collapse runs after it.
+pub fn Outbox.is_closed(self) -> Bool { @closed_by is not none }
+
+// No line runs once the outbox is closed, and one that's typed during a collapse runs after it.
 pub fn Outbox.holds_back_lines(self) -> Bool {
-  @is_last or @messages.any(message => message.due is some(due) and Clock.monotonic() < due)
+  @is_closed() or @messages.any(message => message.due is some(due) and Clock.monotonic() < due)
 }
 
 // No reply is as long as the room that this leaves.
@@ -30,11 +37,8 @@ pub fn Outbox.has_room_for_reply(self) -> Bool { @byte_count < max_unsent_bytes 
 
 // Adds one or more lines. The last has no newline of its own.
 pub fn Outbox.add(edit self, lines: Str, due: MonotonicTime? = none) {
-  if @is_last { return }
-  if @byte_count + lines.size > max_unsent_bytes {
-    @has_overflowed = true
-    return @end_with("error: you fell too far behind")
-  }
+  if @is_closed() { return }
+  if @byte_count + lines.size > max_unsent_bytes { return @close(:overflow) }
 
   @byte_count += lines.size + 1
   @append(lines, due, is_skippable: false)
@@ -42,7 +46,7 @@ pub fn Outbox.add(edit self, lines: Str, due: MonotonicTime? = none) {
 
 // Adds lines that the next such lines make out of date. A client that's far behind skips the older.
 pub fn Outbox.add_skippable(edit self, lines: Str) {
-  if @is_last { return }
+  if @is_closed() { return }
   if @skippable_byte_count + lines.size > max_skippable_bytes {
     @messages.retain(message => not message.is_skippable)
     @skippable_byte_count = 0
@@ -52,10 +56,10 @@ pub fn Outbox.add_skippable(edit self, lines: Str) {
   @append(lines, none, is_skippable: true)
 }
 
-pub fn Outbox.end_with(edit self, farewell: Str) {
-  if @is_last { return }
-  @append(farewell, none, is_skippable: false)
-  @is_last = true
+pub fn Outbox.close(edit self, cause: CloseCause) {
+  if @is_closed() { return }
+  @append(cause.last_line, none, is_skippable: false)
+  @closed_by = cause
 }
 
 fn Outbox.append(edit self, lines: Str, due: MonotonicTime?, is_skippable: Bool) {
@@ -69,7 +73,7 @@ fn Outbox.append(edit self, lines: Str, due: MonotonicTime?, is_skippable: Bool)
 test "a client that falls too far behind is told so, and then nothing more" {
   var outbox = Outbox()
   for _ in 0..100 { outbox.add("x".repeat(1023)) }
-  expect outbox.is_last
+  expect outbox.closed_by == :overflow
   expect outbox.messages.map(message => message.text)
     == ["{"x".repeat(1023)}\n".repeat(64) + "error: you fell too far behind\n"]
 }
@@ -87,7 +91,7 @@ test "only older skippable lines are left out, and what waits stays in order and
 
     text = outbox.messages.map(message => message.text).join("")
     waiting = text.lines().map(each => copy each)
-    expect not outbox.is_last and text.size <= (128 << 10) + 2
+    expect not outbox.is_closed() and text.size <= (128 << 10) + 2
     expect waiting.last() == added.last() and waiting.is_sorted()
     expect waiting.filter(each => each.contains("keep"))
       == added.filter(each => each.contains("keep"))

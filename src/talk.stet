@@ -69,7 +69,7 @@ pub fn handle_connection(edit connection: listener.Connection) {
     }
 
     send(edit connection, edit session, batch, text)
-    if batch.is_last { return }
+    if batch.is_closed() { return }
 
     // Lines that arrived together have their replies sent together.
     var may_wait = true
@@ -110,15 +110,18 @@ fn send(edit connection: listener.Connection, edit session: Session, batch: Outb
 
     // A full socket gets no limit in a seat, and that on silence outside one, until a farewell.
     var patience = write_timeout
-    if has_heard_of_others(client) and not batch.is_last {
+    if has_heard_of_others(client) and not batch.is_closed() {
       while not batch.holds_back_lines()
           and run_next_line(edit connection, edit session, may_wait: false) {
         stalled_since = Clock.monotonic()
       }
 
-      if ask_outbox(client, outbox => outbox.has_overflowed) { fail listener.EndReason.aborted }
+      if ask_outbox(client, outbox => outbox.closed_by == :overflow) {
+        fail listener.EndReason.aborted
+      }
+
       if is_seated(client) { stalled_since = Clock.monotonic() }
-      if not ask_outbox(client, outbox => outbox.is_last) { patience = lobby_idle_timeout }
+      if not ask_outbox(client, outbox => outbox.is_closed()) { patience = lobby_idle_timeout }
     }
 
     if Clock.monotonic() - stalled_since >= patience { fail listener.EndReason.aborted }
