@@ -3,7 +3,6 @@ import ./desert { Seed }
 import ./field { Piece }
 import ./game { PlayerCount, TurnCount }
 import ./grid { Cell, Side, Sides }
-import ./keys
 
 const default_turns = 6
 
@@ -58,12 +57,6 @@ pub fn parse(line: Str) -> Command? fails Unreadable {
   command = with_operands(verb, words[1..])
     else fail Unreadable { message: "write \"{verb.usage()}\" to {verb.purpose}" }
   command
-}
-
-// Returns whether this is a `rejoin` with more than any key could hold.
-pub fn has_long_key(line: Str) -> Bool {
-  request = parse(line) catch _ { return false }
-  request is some(:rejoin(_, key)) and key.size > keys.key_size
 }
 
 fn with_operands(verb: Verb, operands: [Str]) -> Command? {

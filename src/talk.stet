@@ -3,13 +3,13 @@ import net
 import shared_state
 import tasks
 import server/listener
-import ./command
+import ./command { Command }
 import ./field
 import ./game { Setup }
 import ./lobby { ClientId, Shared, output_added }
 import ./outbox { Outbox }
+import ./reader { Input, Reader }
 
-const max_line_size = 256
 const random_seed_count = 1_000_000  // few enough digits to pass on to a friend
 const lobby_idle_timeout = 30m
 const write_timeout = 60s
@@ -18,7 +18,7 @@ const rules: Str = embed "rules.txt"
 const greeting = "Welcome to Dominoes Across the Dunes. Try: rules, help, games or new 2"
 
 pub const options: listener.Options = listener.Options {
-  idle_timeout: forever,  // It would count the time in a seat too, so next_line has its own.
+  idle_timeout: forever,  // It would count the time in a seat too, so next_input has its own.
   shutdown_timeout: 4s,
   files_per_connection: 0,
   memory_per_connection: 128 << 10,
@@ -26,10 +26,7 @@ pub const options: listener.Options = listener.Options {
 }
 
 // However the connection ends, even in a panic, its Session is dropped, and that runs the cleanup.
-unique type Session {
-  client: ClientId,
-  long_line: Text? = none,  // the start of the line that's arriving, if it's too long
-} cleanup disconnect(client)
+unique type Session { client: ClientId, reader: Reader = Reader() } cleanup disconnect(client)
 
 fn disconnect(client: ClientId) {
   // A player whom a shutdown cuts off keeps their seat, or the game would be decided without them.
@@ -136,51 +133,35 @@ fn run_next_line(
 ) -> Bool {
   if ask_outbox(session.client, outbox => outbox.holds_back_lines()) { return false }
 
-  input = next_line(edit connection, session.client, may_wait) catch reason {
-    if reason is not :too_long {
-      if may_wait { fail reason }
-      return false  // There may be replies to send first. The next read will fail again.
-    }
-
-    // A long line is dropped as it arrives. `skip_line` would hold up news until it ended.
-    if session.long_line is none {
-      session.long_line = connection.buffered()[..max_line_size].utf8_lossy()
-    }
-
-    connection.skip(connection.buffered().find_or_end('\n'))
-    return true
+  input = next_input(edit connection, edit session, may_wait) catch reason {
+    if may_wait { fail reason }
+    return false  // There may be replies to send first. The next read will fail again.
   }
 
-  line = input else return false
-  run_line(edit session, line)
+  answer(session.client, input else return false)
   true
 }
 
-fn run_line(edit session: Session, take line: Text) {
-  if session.long_line.take() is some(start) {
-    // A wrong key of any length gets the same refusal.
-    if not command.has_long_key(start) {
-      return tell(session.client, "error: that line is too long")
+// People mistype, so a bad line doesn't close the connection.
+fn answer(client: ClientId, input: Input) {
+  match input {
+    :request(request) => obey(client, request) catch e {
+      message = match e {
+        lobby.Mistake(reason) => reason.message
+        game.Refusal(reason) => reason.message
+        field.Misfit(reason) => reason.message
+      }
+
+      refuse(client, message)
     }
-
-    line = start
-  }
-
-  // People mistype, so a bad line doesn't close the connection.
-  obey(session.client, line) catch e {
-    message: Text = match e {
-      command.Unreadable(reason) => reason.message
-      lobby.Mistake(reason) => reason.message
-      game.Refusal(reason) => reason.message
-      field.Misfit(reason) => reason.message
-    }
-
-    tell(session.client, "error: {message}")
+    :unreadable(reason) => refuse(client, reason.message)
+    :nothing_asked => {}
   }
 }
 
-fn obey(client: ClientId, line: Str) {
-  request = command.parse(line) else return
+fn refuse(client: ClientId, message: Str) { tell(client, "error: {message}") }
+
+fn obey(client: ClientId, request: Command) {
   shared_state.change(Shared, (state, tx) => match request {
     :help => state.tell(edit tx, client, command.help())
     :rules => state.tell(edit tx, client, rules.trim_end())
@@ -202,21 +183,25 @@ fn obey(client: ClientId, line: Str) {
 }
 
 // Returns none if no line has arrived. If `may_wait`, that's only once there's something to send.
-fn next_line(edit connection: listener.Connection, client: ClientId, may_wait: Bool) -> Text? {
+fn next_input(
+  edit connection: listener.Connection,
+  edit session: Session,
+  may_wait: Bool,
+) -> Input? {
+  client = session.client
+
   // A player may wait a long time for the others. TCP keepalive drops one whose link has died.
   patience = if is_seated(client) { forever } else { lobby_idle_timeout }
 
   connection.mark_idle()  // A shutdown doesn't wait for a connection that is between commands.
-  line = tasks.limit_waits(
+  tasks.limit_waits(
     patience,
-    () => connection.read_line_or(
-      max_line_size,
+    () => session.reader.next(
+      edit connection,
       output_added.derive(client),
       () => not may_wait or ask_outbox(client, outbox => not outbox.is_empty()),
     ),
   )
-
-  (try line).utf8_lossy()
 }
 
 // The listener calls this whenever a connection ends, unless handle_connection returned normally.
