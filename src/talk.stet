@@ -7,7 +7,7 @@ import ./command { Command }
 import ./field
 import ./game { Setup }
 import ./lobby { ClientId, Shared, output_added }
-import ./outbox { Outbox }
+import ./outbox { CloseCause, Outbox }
 import ./reader { Input, Reader }
 
 const random_seed_count = 1_000_000  // few enough digits to pass on to a friend
@@ -46,6 +46,10 @@ fn has_heard_of_others(client: ClientId) -> Bool {
   shared_state.read(Shared, state => state.has_heard_of_others(client))
 }
 
+fn outbox_closed_by(client: ClientId) -> CloseCause? {
+  shared_state.read(Shared, state => state.outbox(client).closed_by)
+}
+
 fn ask_outbox(client: ClientId, question: fn(Outbox) -> Bool) -> Bool {
   shared_state.read(Shared, state => question(state.outbox(client)))
 }
@@ -58,14 +62,14 @@ pub fn handle_connection(edit connection: listener.Connection) {
     var text = ""
     for message in batch.messages {
       if message.due is some(due) and Clock.monotonic() < due {
-        send(edit connection, edit session, batch, replace(edit text, ""))
+        deliver(edit connection, edit session, batch, replace(edit text, ""))
         pause_until(due)
       }
 
       text.add(message.text)
     }
 
-    send(edit connection, edit session, batch, text)
+    deliver(edit connection, edit session, batch, text)
     if batch.is_closed() { return }
 
     // Lines that arrived together have their replies sent together.
@@ -82,47 +86,71 @@ fn pause_until(due: MonotonicTime) {
   _ = tasks.limit_waits(due - Clock.monotonic(), () => Signal.wait_for_term())
 }
 
-// Sends some of a batch's text, or drops it if the client has closed, since its last lines still
-// have to run. The connection ends when a read finds no more of them. After a failed
-// `connection.send`, none could be read.
-//
-// Once a client has heard of others coming and going, that news may be what fills its socket. So
-// this excuses a full one, runs the client's lines meanwhile, and lets the outbox judge what piles
-// up.
-fn send(edit connection: listener.Connection, edit session: Session, batch: Outbox, text: Str) {
+// Sees some of a batch's text through to the socket, and fails if that stays full for too long.
+fn deliver(edit connection: listener.Connection, edit session: Session, batch: Outbox, text: Str) {
   client = session.client
   var rest = text.bytes, stalled_since = Clock.monotonic()
-  loop {
-    // This takes in what has arrived. Writing to a client who has closed brings a reset, and some
-    // systems then discard what hasn't been read.
-    _ = connection.wait_for(output_added, 0s, () => false) catch _ { :peer_closed }
-    connection.send("")  // From here to the next read, a shutdown waits for this connection.
+  while write_for_a_slice(edit connection, rest) is :stalled(sent_count) {
+    rest = rest[sent_count..]
 
-    (outcome, sent) =
-      tasks.limit_waits(write_slice, () => net.write_counted(connection.socket, rest, forever))
-    if outcome is :sent | :closed { return }
-    if outcome is not :timed_out { fail listener.EndReason.aborted }
-    rest = rest[sent..]
-    if sent > 0 { stalled_since = Clock.monotonic() }
+    // Taking a batch leaves a new outbox behind, so both have to be asked. A quit or an overflow
+    // before that closed the batch, and one since then closed the new outbox.
+    is_excused = has_heard_of_others(client) and not batch.is_closed()
+    has_run_lines = is_excused and run_arrived_lines(edit connection, edit session, batch)
+    patience = patience_with_full_socket(is_excused, outbox_closed_by(client), is_seated(client))
 
-    // A full socket gets no limit in a seat, and that on silence outside one, until a farewell.
-    var patience = write_timeout
-    if has_heard_of_others(client) and not batch.is_closed() {
-      while not batch.holds_back_lines()
-          and run_next_line(edit connection, edit session, may_wait: false) {
-        stalled_since = Clock.monotonic()
-      }
-
-      if ask_outbox(client, outbox => outbox.closed_by == :overflow) {
-        fail listener.EndReason.aborted
-      }
-
-      if is_seated(client) { stalled_since = Clock.monotonic() }
-      if not ask_outbox(client, outbox => outbox.is_closed()) { patience = lobby_idle_timeout }
-    }
-
+    // Time without a limit, in a seat, doesn't count toward the limit that follows it.
+    if sent_count > 0 or has_run_lines or patience == forever { stalled_since = Clock.monotonic() }
     if Clock.monotonic() - stalled_since >= patience { fail listener.EndReason.aborted }
   }
+}
+
+// How long a client may go without reading anything or having a line run. It's excused once it has
+// heard of others coming and going, since that news may be what fills its socket. Its lines then
+// run meanwhile, and its outbox judges what piles up.
+table patience_with_full_socket(
+  is_excused: Bool,
+  closed_by: CloseCause?,
+  is_seated: Bool,
+) -> Duration {
+  false | _               | _     => write_timeout
+  true  | some(:overflow) | _     => 0s
+  true  | some(:quit)     | _     => write_timeout
+  true  | none            | true  => forever
+  true  | none            | false => lobby_idle_timeout
+}
+
+type Write = finished | stalled(sent_count: Int)
+
+// If the client has closed, this drops the bytes, since its last lines still have to run. The
+// connection ends when a read finds no more of them. After a failed `connection.send`, none could
+// be read.
+fn write_for_a_slice(edit connection: listener.Connection, bytes: [u8]) -> Write {
+  // This takes in what has arrived. Writing to a client who has closed brings a reset, and some
+  // systems then discard what hasn't been read.
+  _ = connection.wait_for(output_added, 0s, () => false) catch _ { :peer_closed }
+  connection.send("")  // From here to the next read, a shutdown waits for this connection.
+
+  (outcome, sent_count) =
+    tasks.limit_waits(write_slice, () => net.write_counted(connection.socket, bytes, forever))
+  if outcome is :sent | :closed { return :finished }
+  if outcome is not :timed_out { fail listener.EndReason.aborted }
+  :stalled(sent_count)
+}
+
+// Runs lines while a batch is still being written, and returns whether there were any.
+fn run_arrived_lines(
+  edit connection: listener.Connection,
+  edit session: Session,
+  batch: Outbox,
+) -> Bool {
+  var has_run_any = false
+  while not batch.holds_back_lines()
+      and run_next_line(edit connection, edit session, may_wait: false) {
+    has_run_any = true
+  }
+
+  has_run_any
 }
 
 // Returns false if no line has arrived, or if the outbox holds lines back.
