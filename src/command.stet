@@ -1,8 +1,8 @@
 // The lines that a client may send.
 import ./desert { Seed }
-import ./field { Piece }
 import ./game { PlayerCount, TurnCount }
 import ./grid { Cell, Side, Sides }
+import ./moves { Move }
 
 const default_turns = 6
 
@@ -13,10 +13,7 @@ pub type Command =
   | new(player_count: PlayerCount, turns: TurnCount, seed: Seed?)
   | join(game: Int)
   | rejoin(game: Int?, key: Text)
-  | stand(Cell, Piece)
-  | undo
-  | pass
-  | push(Cell, toward: Side)
+  | move(Move)
   | map
   | leave
   | quit
@@ -68,15 +65,21 @@ fn with_operands(verb: Verb, operands: [Str]) -> Command? {
       parse_new(players, operands.get(1), operands.get(2))
     (:join, [number]) => :join(try number.to_int())
     (:rejoin, [number, key]) => :rejoin(number.to_int(), key)
+    (:map, []) => :map
+    (:leave, []) => :leave
+    (:quit, []) => :quit
+    else => :move(try parse_move(verb, operands))
+  }
+}
+
+fn parse_move(verb: Verb, operands: [Str]) -> Move? {
+  match (verb, operands) {
     (:domino, [cell, ends]) => :stand(try Cell.parse(cell), :domino(try Sides.parse(ends)))
     (:fork, [cell, ends]) => :stand(try Cell.parse(cell), :fork(try Sides.parse(ends)))
     (:crossing, [cell]) => :stand(try Cell.parse(cell), :crossing)
     (:undo, []) => :undo
     (:pass, []) => :pass
     (:push, [cell, side]) => :push(try Cell.parse(cell), try Side.parse(side))
-    (:map, []) => :map
-    (:leave, []) => :leave
-    (:quit, []) => :quit
     else => none
   }
 }
@@ -90,7 +93,7 @@ fn parse_new(players: Str, turns: Str?, seed: Str?) -> Command? {
 
 expect parse(" \t") is none
 expect parse("  NEW  3 ") == :new(3, 6, none)
-expect parse("Crossing h6") == :stand(grid.middle, :crossing)
+expect parse("Crossing h6") == :move(:stand(grid.middle, :crossing))
 expect parse(each("domino H6", "domino P1 WE", "fork H6 WEE", "push H6 NE")) fails Unreadable { .. }
 expect parse("Rejoin 7 aB3") == :rejoin(7, "ab3")
 expect parse(each("rejoin", "rejoin 1", "rejoin 1 a b")) fails Unreadable { .. }

@@ -200,10 +200,7 @@ fn obey(client: ClientId, request: Command) {
     }
     :join(id) => state.join(edit tx, client, id)
     :rejoin(id, key) => state.rejoin(edit tx, client, id, key)
-    :stand(cell, piece) => state.make_move(edit tx, client, :stand(cell, piece))
-    :undo => state.make_move(edit tx, client, :undo)
-    :pass => state.make_move(edit tx, client, :pass)
-    :push(cell, toward) => state.make_move(edit tx, client, :push(cell, toward))
+    :move(move) => state.make_move(edit tx, client, move)
     :map => state.tell(edit tx, client, state.view(client))
     :leave => state.leave(edit tx, client)
     :quit => state.quit(edit tx, client)
