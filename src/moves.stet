@@ -2,7 +2,6 @@
 import ./field { Color, Piece }
 import ./game { Game, keeps_final_pieces }
 import ./grid { Cell, Side }
-import ./report
 
 pub type Move = stand(Cell, Piece) | undo | pass | push(Cell, toward: Side)
 
@@ -18,11 +17,11 @@ pub fn make(edit game: Game, color: Color, move: Move) -> Text {
   match move {
     :stand(cell, piece) => {
       game.stand(color, cell, piece)
-      report.placement(color, cell, piece)
+      "{color.name} stands a {noun(piece)} at {cell.name()}{ends_suffix(piece)}."
     }
     :undo => {
       (cell, piece) = game.undo(color)
-      report.taking_back(color, cell, piece)
+      "{color.name} takes back the {noun(piece)} at {cell.name()}."
     }
     :pass => {
       game.pass(color)
@@ -33,4 +32,15 @@ pub fn make(edit game: Game, color: Color, move: Move) -> Text {
       "{color.name} has chosen a push."
     }
   }
+}
+
+table noun(piece: Piece) -> Str {
+  :domino(_) => "domino"
+  :fork(_)   => "fork"
+  :crossing  => "crossing"
+}
+
+// A crossing's ends follow from the domino under it, so they aren't named.
+fn ends_suffix(piece: Piece) -> Text {
+  if piece is :domino(ends) | :fork(ends) { " {ends.letters()}" } else { "" }
 }

@@ -65,10 +65,10 @@ fn fall(field: Field, spot: Spot, hit: Hit) -> Text {
 
 fn arrival(award: Award) -> Text {
   verb = if award.winners.size == 1 { "WINS" } else { "SHARE" }
-  "{names(award.winners)} {verb} the oasis at {award.oasis.name()}"
+  "{joined_by_and(award.winners)} {verb} the oasis at {award.oasis.name()}"
 }
 
-fn names(colors: [Color]) -> Text { colors.map(color => color.name).join(" and ") }
+fn joined_by_and(colors: [Color]) -> Text { colors.map(color => color.name).join(" and ") }
 
 fn ending(game: Game, hits: Hits, won: [Award]) -> Text {
   scores = game.colors().map(color => "{color.name} {awards.water_of(won, color)}")
@@ -84,7 +84,7 @@ fn verdict(leaders: [Color]) -> Text {
   match leaders {
     [] => "nobody reached an oasis."
     [winner] => "{winner.name} wins."
-    tied => "{names(tied)} share the win."
+    tied => "{joined_by_and(tied)} share the win."
   }
 }
 

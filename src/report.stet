@@ -1,7 +1,6 @@
-// What players are told about a game.
-import ./field { Color, Piece }
+// What players are told about the state of a game. The news of each move is in moves.stet.
+import ./field { Color }
 import ./game { Game, Stage }
-import ./grid { Cell }
 import ./picture
 
 pub fn summary(id: Int, game: Game) -> Text {
@@ -13,7 +12,7 @@ pub fn summary(id: Int, game: Game) -> Text {
 // The reply to `map`.
 pub fn view(game: Game, color: Color) -> Text {
   away = game.away()
-  away_line = if away.is_empty() { "" } else { "Away: {names(away)}.\n" }
+  away_line = if away.is_empty() { "" } else { "Away: {joined_by_commas(away)}.\n" }
   "{board(game)}\n{picture.legend}\n{away_line}You are {color.name}. {status(game)}"
 }
 
@@ -42,26 +41,10 @@ pub fn update(game: Game, before: Stage, move_time: Duration) -> Text {
 
 fn board(game: Game) -> Text { picture.draw(game.desert, game.field) }
 
-pub fn placement(color: Color, cell: Cell, piece: Piece) -> Text {
-  match piece {
-    :domino(ends) => "{color.name} stands a domino at {cell.name()} {ends.letters()}."
-    :fork(ends) => "{color.name} stands a fork at {cell.name()} {ends.letters()}."
-    :crossing => "{color.name} stands a crossing at {cell.name()}."
-  }
-}
-
-pub fn taking_back(color: Color, cell: Cell, piece: Piece) -> Text {
-  match piece {
-    :domino(_) => "{color.name} takes back the domino at {cell.name()}."
-    :fork(_) => "{color.name} takes back the fork at {cell.name()}."
-    :crossing => "{color.name} takes back the crossing at {cell.name()}."
-  }
-}
-
 // Names the players who have to move.
-pub fn awaited(game: Game) -> Text { names(game.awaited()) }
+pub fn awaited(game: Game) -> Text { joined_by_commas(game.awaited()) }
 
-fn names(colors: [Color]) -> Text { colors.map(color => color.name).join(", ") }
+fn joined_by_commas(colors: [Color]) -> Text { colors.map(color => color.name).join(", ") }
 
 // Says what the game is waiting for.
 pub fn status(game: Game) -> Text {
