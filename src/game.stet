@@ -16,7 +16,8 @@ pub data Setup { player_count: PlayerCount, turns: TurnCount, seed: Seed }
 
 pub type Stage = gathering | building(turn: Int, color: Color) | pushing | over
 
-// A player lapses if their time runs out while they're away. The game then goes on without them.
+// A player lapses if their time runs out while they're away. One who has a seat and hasn't lapsed
+// is active, even while they're away. Only active players get turns, and have their pushes awaited.
 pub type Presence = connected | away | lapsed
 
 // A piece that can still be taken back. A fork may have replaced a domino, so it isn't enough to
@@ -118,6 +119,7 @@ pub spec fn keeps_final_pieces(before: Game, after: Game) -> Bool {
 }
 
 // Each of this turn's pieces was stood by this color, on the field that the one before it left.
+// There are never more than two, since a third ends the turn, and so can't be taken back.
 spec fn is_built_by(game: Game, color: Color) -> Bool {
   match game.placements {
     [] => true
@@ -133,6 +135,7 @@ spec fn leads_to(placement: Placement, color: Color, after: Field) -> Bool {
     and field.keeps_dominoes(placement.field_before, after)
 }
 
+// This is kept apart from `Game.is_active`, so that one slip can't change both.
 pub spec fn is_active(game: Game, color: Color) -> Bool {
   game.seated.get(color) is some(:connected | :away)
 }
@@ -247,14 +250,14 @@ pub fn Game.is_abandoned(self) -> Bool {
   @next_player(0) is none
 }
 
-fn Game.takes_part(self, color: Color) -> Bool {
+fn Game.is_active(self, color: Color) -> Bool {
   @seated.get(color) is some(presence) and presence is not :lapsed
 }
 
 fn Game.waits_for(self, color: Color) -> Bool {
   match @stage {
     :building(_, builder) => builder == color
-    :pushing => @takes_part(color) and not @pushes.has(color)
+    :pushing => @is_active(color) and not @pushes.has(color)
     :gathering | :over => false
   }
 }
@@ -286,6 +289,8 @@ pub fn Game.stand(edit self, color: Color, cell: Cell, piece: Piece) {
   var extended = copy @field
   extended.stand(@desert, color, cell, piece)
   if @pieces_left == 1 {
+    // The last piece is final at once, so it gets no Placement. The turn has to end first: Game's
+    // claim must hold at that call, and until then it says that the placements explain the field.
     @begin_turn(turn, Int(color) + 1)
     @field = extended
   } else {
@@ -389,7 +394,7 @@ fn Game.begin_turn(edit self, turn: Int, first_seat: Int) {
 }
 
 fn Game.next_player(self, first_seat: Int) -> Color? {
-  Color.all.first_where(color => Int(color) >= first_seat and @takes_part(color))
+  Color.all.first_where(color => Int(color) >= first_seat and @is_active(color))
 }
 
 // At a crossing, the side says which of its two dominoes is meant.
