@@ -62,7 +62,9 @@ pub type Lobby {
 
   claim every method except [visit_tables, announce] {
     if succeeds {
-      is_fair_change(old self, self) and closes_no_game_early(old self, self)
+      keeps_all_final_pieces(old self, self)
+        and keeps_running_clocks(old self, self)
+        and closes_no_game_early(old self, self)
     }
   }
 
@@ -83,13 +85,20 @@ pub type Lobby {
     }
   }
 
-// No game loses a domino from a turn that has ended. Each turn has one clock, and so do the pushes,
-// and nothing restarts or stops it.
-spec fn is_fair_change(before: Lobby, after: Lobby) -> Bool {
+// No game loses a domino from a turn that has ended.
+spec fn keeps_all_final_pieces(before: Lobby, after: Lobby) -> Bool {
   every id in 1..=before.last_game {
     if before.rooms.get(id) is some(was) and after.rooms.get(id) is some(now) {
       game.keeps_final_pieces(was.game, now.game)
-        and (now.game.stage != was.game.stage or now.deadline == was.deadline)
+    }
+  }
+}
+
+// Each turn has one clock, and so do the pushes, and nothing restarts or stops it.
+spec fn keeps_running_clocks(before: Lobby, after: Lobby) -> Bool {
+  every id in 1..=before.last_game {
+    if before.rooms.get(id) is some(was) and after.rooms.get(id) is some(now) {
+      now.game.stage != was.game.stage or now.deadline == was.deadline
     }
   }
 }
