@@ -60,7 +60,7 @@ pub type Lobby {
   claim @rooms.size() <= @max_games
   claim every method { @max_games == old @max_games }
 
-  claim every method except [visit_tables, announce] {
+  claim every method except [visit_tables, advance] {
     if succeeds {
       keeps_all_final_pieces(old self, self)
         and keeps_running_clocks(old self, self)
@@ -68,13 +68,13 @@ pub type Lobby {
     }
   }
 
-  claim every method except [visit_tables, announce, make_move] {
+  claim every method except [visit_tables, advance, make_move] {
     if succeeds { keeps_all_dominoes(old self, self) }
   }
 
   // Each stage's clock is set to the whole move time as that stage begins.
   claim every method { @move_time == old @move_time }
-  claim every method except [visit_tables, announce] {
+  claim every method except [visit_tables, advance] {
     every id in 1..=old @last_game {
       if succeeds
           and (old @rooms).get(id) is some(was)
@@ -193,13 +193,6 @@ pub fn Lobby.tell(
   tx.wake_all(output_added.derive(client))
 }
 
-fn Lobby.tell_skippable(edit self, edit tx: Tx, client: ClientId, lines: Str) {
-  edit hearer = @clients.at_to_edit(client)
-  hearer.outbox.add_skippable(lines)
-  hearer.has_heard_of_others = true
-  tx.wake_all(output_added.derive(client))
-}
-
 // The client's own task calls this, and ends the connection once it has sent the farewell.
 pub fn Lobby.quit(edit self, edit tx: Tx, client: ClientId) {
   if @clients.at(client).seat is some(seat) { @vacate(edit tx, seat) }
@@ -254,12 +247,19 @@ pub fn Lobby.join(edit self, edit tx: Tx, client: ClientId, id: GameId) {
   edit room = @rooms.get_to_edit(id) else fail Mistake.no_such_game
   color = room.game.sit()
   room.members[color] = client
-  summary = report.summary(id, room.game)
+  news = "{color.name} joins {report.summary(id, room.game)}"
 
-  @clients.at_to_edit(client).seat = Seat { game: id, color }
+  seat = Seat { game: id, color }
+  @clients.at_to_edit(client).seat = seat
   @tell(edit tx, client, "You are {color.name}.")
   @give_key(edit tx, client, id, color)
-  @announce(edit tx, id, :gathering, "{color.name} joins {summary}", joiner: client)
+  if @rooms.at(id).game.stage is :gathering {
+    // For the joiner it's a reply, which is never skipped.
+    @tell(edit tx, client, report.with_status(news, @rooms.at(id).game))
+    @tell_others_skippably(edit tx, seat, news)
+  } else {
+    @advance(edit tx, id, :gathering, news)
+  }
 }
 
 // Nothing else gets a key's text from the keyring, so the code that writes news has none to leak.
@@ -314,26 +314,32 @@ fn Lobby.reseat(edit self, edit tx: Tx, client: ClientId, seat: Seat) {
     @tell(edit tx, previous, "Your seat was taken over by another connection.")
   } else {
     room.game.come_back(seat.color)
-    @tell_others(edit tx, seat, "{seat.color.name} is back.")
+    @tell_others_skippably(edit tx, seat, "{seat.color.name} is back.")
   }
 }
 
 fn Lobby.cut_off(edit self, edit tx: Tx, seat: Seat) {
   @detach(seat)
   @rooms.at_to_edit(seat.game).game.cut_off(seat.color)
-  @tell_others(edit tx, seat, "{seat.color.name} is cut off.")
+  @tell_others_skippably(edit tx, seat, "{seat.color.name} is cut off.")
 }
 
-// There's no end to how often a player can go and return, so the others may skip the news of it.
-fn Lobby.tell_others(edit self, edit tx: Tx, seat: Seat, news: Str) {
+// Tells the rest of a room that this seat's player has come or gone, which is the only news that
+// can be skipped. There's no end to how often someone can join and leave a game that hasn't begun,
+// or drop out of one that has and return.
+fn Lobby.tell_others_skippably(edit self, edit tx: Tx, seat: Seat, news: Str) {
   claim spares_others(old self, self, none)
 
-  lines = "{news}\n{report.status(@rooms.at(seat.game).game)}"
+  lines = report.with_status(news, @rooms.at(seat.game).game)
   for color, member in copy @rooms.at(seat.game).members {
     // Skippable news never counts toward the limit that would disconnect a member.
     invariant spares_others(old self, self, none)
 
-    if color != seat.color { @tell_skippable(edit tx, member, lines) }
+    if color == seat.color { continue }
+    edit hearer = @clients.at_to_edit(member)
+    hearer.outbox.add_skippable(lines)
+    hearer.has_heard_of_others = true
+    tx.wake_all(output_added.derive(member))
   }
 }
 
@@ -361,7 +367,13 @@ fn Lobby.vacate(edit self, edit tx: Tx, seat: Seat) {
   room.game.leave(seat.color)
   prove if room.game.is_abandoned() { active_count <= 1 }
   room.keys.void(seat.color)
-  @announce(edit tx, seat.game, before, "{seat.color.name} leaves.")
+
+  news = "{seat.color.name} leaves."
+  if before is :gathering and not room.game.is_abandoned() {
+    @tell_others_skippably(edit tx, seat, news)
+  } else {
+    @advance(edit tx, seat.game, before, news)
+  }
 }
 
 // A client only ever moves for its own color, and in its own game.
@@ -383,7 +395,7 @@ pub fn Lobby.make_move(edit self, edit tx: Tx, client: ClientId, move: Move) {
   edit game = @rooms.at_to_edit(seat.game).game
   before = game.stage
   news = moves.make(edit game, seat.color, move)
-  @announce(edit tx, seat.game, before, news)
+  @advance(edit tx, seat.game, before, news)
 }
 
 // Runs until a shutdown begins, so that a silent player can't hold up a game.
@@ -423,19 +435,13 @@ fn Lobby.move_on_if_late(edit self, edit tx: Tx, id: GameId, now: MonotonicTime)
   before = room.game.stage
   news = "Time is up for {report.awaited(room.game)}."
   room.game.stop_waiting()
-  @announce(edit tx, id, before, news)
+  @advance(edit tx, id, before, news)
 }
 
-// Every change that can move a game on ends here. Its players are told what happened, and what
-// comes next.
-fn Lobby.announce(
-  edit self,
-  edit tx: Tx,
-  id: GameId,
-  before: Stage,
-  news: Str,
-  joiner: ClientId? = none,
-) {
+// Every change that can move a game on from the stage `before` ends here. This closes a game that's
+// abandoned, scores one that's over, or starts a new stage's clock. The players are told the news,
+// and what comes next.
+fn Lobby.advance(edit self, edit tx: Tx, id: GameId, before: Stage, news: Str) {
   claim keeps_other_rooms(old self, self, id)
   claim if @rooms.get(id) is some(now) {
     (old @rooms).get(id) is some(was)
@@ -446,8 +452,6 @@ fn Lobby.announce(
         last Clock.monotonic returned time and now.deadline == time + @move_time
       }
   }
-
-  claim if is_gathering(old self, id) { spares_others(old self, self, joiner) }
 
   // A game is only closed once it's over, or everyone has left or lapsed.
   claim if (old @rooms).get(id) is some(was) {
@@ -462,19 +466,11 @@ fn Lobby.announce(
   }
 
   lines = "{news}\n{report.update(game, before, @move_time)}"
-  has_begun = game.stage is not :gathering
   if game.stage != before {
     @rooms.at_to_edit(id).deadline = Clock.monotonic() + @move_time
   }
 
-  // Until a game begins, there's no end to how often others can join and leave.
-  for member in @rooms.at(id).members.values() {
-    if has_begun or member == joiner {
-      @tell(edit tx, member, lines)
-    } else {
-      @tell_skippable(edit tx, member, lines)
-    }
-  }
+  @tell_room(edit tx, id, lines)
 }
 
 // Shows the collapse to a game's players, who are then free to join another, and keeps it for

@@ -26,6 +26,8 @@ pub fn welcome_back(game: Game, color: Color, time_left: Duration?) -> Text {
   lines
 }
 
+pub fn with_status(news: Str, game: Game) -> Text { "{news}\n{status(game)}" }
+
 // What follows the news of a change. Each new stage begins with the map.
 pub fn update(game: Game, before: Stage, move_time: Duration) -> Text {
   if game.stage == before { return status(game) }

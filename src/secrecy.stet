@@ -76,6 +76,7 @@ pub proof fn reports_tell_nothing(
   b: Game,
   id: Int,
   viewer: Color,
+  news: Str,
   before: Stage,
   move_time: Duration,
   time_left: Duration?,
@@ -85,6 +86,7 @@ pub proof fn reports_tell_nothing(
   claim report.summary(id, a) == report.summary(id, b)
   claim report.awaited(a) == report.awaited(b)
   claim report.status(a) == report.status(b)
+  claim report.with_status(news, a) == report.with_status(news, b)
   claim report.view(a, viewer) == report.view(b, viewer)
   claim report.welcome_back(a, viewer, time_left) == report.welcome_back(b, viewer, time_left)
   claim report.update(a, before, move_time) == report.update(b, before, move_time)
