@@ -1,5 +1,7 @@
 // The state that all connections share: the clients, and the games that they sit in. A change runs
 // on a draft, so if it fails or panics, the state stays as it was and nobody is told anything.
+part lobby/clocks, lobby/output, lobby/specs
+
 import shared_state { SharedState, Table, Tx, Visitor }
 import tasks
 import server/listener
@@ -13,8 +15,6 @@ import ./replay { Frame }
 import ./report
 
 const max_games_listed = 50
-
-pub const output_added = tasks.Notify.new()  // Each client waits on one derived from its id.
 
 pub shared port Shared = SharedState<Lobby>
 
@@ -85,64 +85,6 @@ pub type Lobby {
     }
   }
 
-// No game loses a domino from a turn that has ended.
-spec fn keeps_all_final_pieces(before: Lobby, after: Lobby) -> Bool {
-  every id in 1..=before.last_game {
-    if before.rooms.get(id) is some(was) and after.rooms.get(id) is some(now) {
-      game.keeps_final_pieces(was.game, now.game)
-    }
-  }
-}
-
-// Each turn has one clock, and so do the pushes, and nothing restarts or stops it.
-spec fn keeps_running_clocks(before: Lobby, after: Lobby) -> Bool {
-  every id in 1..=before.last_game {
-    if before.rooms.get(id) is some(was) and after.rooms.get(id) is some(now) {
-      now.game.stage != was.game.stage or now.deadline == was.deadline
-    }
-  }
-}
-
-// No game loses a domino, even from the turn that's being taken.
-spec fn keeps_all_dominoes(before: Lobby, after: Lobby) -> Bool {
-  every id in 1..=before.last_game {
-    if before.rooms.get(id) is some(was) and after.rooms.get(id) is some(now) {
-      field.keeps_dominoes(was.game.field, now.game.field)
-    }
-  }
-}
-
-// While a game has two players who haven't lapsed, it isn't closed before the time to push.
-spec fn closes_no_game_early(before: Lobby, after: Lobby) -> Bool {
-  every id in 1..=before.last_game {
-    if before.rooms.get(id) is some(was) and not after.rooms.has(id) {
-      was.game.stage is :pushing | :over
-        or Color.all.count(color => game.is_active(was.game, color)) <= 1
-    }
-  }
-}
-
-spec fn keeps_other_rooms(before: Lobby, after: Lobby, id: GameId) -> Bool {
-  every other: GameId {
-    other == id or identical(after.rooms.get(other), before.rooms.get(other))
-  }
-}
-
-// Everyone else keeps their seat, and none of them is marked to be disconnected.
-spec fn spares_others(before: Lobby, after: Lobby, actor: ClientId?) -> Bool {
-  every other: ClientId {
-    if other != actor and before.clients.get(other) is some(was) {
-      after.clients.get(other) is some(now)
-        and now.seat == was.seat
-        and now.outbox.closed_by == was.outbox.closed_by
-    }
-  }
-}
-
-spec fn is_gathering(lobby: Lobby, id: GameId) -> Bool {
-  lobby.rooms.get(id)?.game.stage == :gathering
-}
-
 fn Lobby.visit_tables(edit self, edit visitor: Visitor) {
   @clients.visit(edit visitor)
   @rooms.visit(edit visitor)
@@ -172,35 +114,10 @@ pub fn Lobby.disconnect(edit self, edit tx: Tx, client: ClientId) {
   @clients.remove(client)
 }
 
-pub fn Lobby.outbox(self, client: ClientId) -> read Outbox { @clients.at(client).outbox }
-
-pub fn Lobby.has_heard_of_others(self, client: ClientId) -> Bool {
-  @clients.at(client).has_heard_of_others
-}
-
-pub fn Lobby.take_output(edit self, client: ClientId) -> Outbox {
-  replace(edit @clients.at_to_edit(client).outbox, Outbox())
-}
-
-pub fn Lobby.tell(
-  edit self,
-  edit tx: Tx,
-  client: ClientId,
-  lines: Str,
-  due: MonotonicTime? = none,
-) {
-  @clients.at_to_edit(client).outbox.add(lines, due)
-  tx.wake_all(output_added.derive(client))
-}
-
 // The client's own task calls this, and ends the connection once it has sent the farewell.
 pub fn Lobby.quit(edit self, edit tx: Tx, client: ClientId) {
   if @clients.at(client).seat is some(seat) { @vacate(edit tx, seat) }
   @clients.at_to_edit(client).outbox.close(:quit)
-}
-
-fn Lobby.tell_room(edit self, edit tx: Tx, id: GameId, lines: Str, due: MonotonicTime? = none) {
-  for member in @rooms.at(id).members.values() { @tell(edit tx, member, lines, due) }
 }
 
 pub fn Lobby.is_seated(self, client: ClientId) -> Bool { @clients.at(client).seat is not none }
@@ -324,25 +241,6 @@ fn Lobby.cut_off(edit self, edit tx: Tx, seat: Seat) {
   @tell_others_skippably(edit tx, seat, "{seat.color.name} is cut off.")
 }
 
-// Tells the rest of a room that this seat's player has come or gone, which is the only news that
-// can be skipped. There's no end to how often someone can join and leave a game that hasn't begun,
-// or drop out of one that has and return.
-fn Lobby.tell_others_skippably(edit self, edit tx: Tx, seat: Seat, news: Str) {
-  claim spares_others(old self, self, none)
-
-  lines = report.with_status(news, @rooms.at(seat.game).game)
-  for color, member in copy @rooms.at(seat.game).members {
-    // Skippable news never counts toward the limit that would disconnect a member.
-    invariant spares_others(old self, self, none)
-
-    if color == seat.color { continue }
-    edit hearer = @clients.at_to_edit(member)
-    hearer.outbox.add_skippable(lines)
-    hearer.has_heard_of_others = true
-    tx.wake_all(output_added.derive(member))
-  }
-}
-
 // Parts a seat from its connection.
 fn Lobby.detach(edit self, seat: Seat) {
   client = @rooms.at_to_edit(seat.game).members.swap_remove(seat.color)
@@ -396,46 +294,6 @@ pub fn Lobby.make_move(edit self, edit tx: Tx, client: ClientId, move: Move) {
   before = game.stage
   news = moves.make(edit game, seat.color, move)
   @advance(edit tx, seat.game, before, news)
-}
-
-// Runs until a shutdown begins, so that a silent player can't hold up a game.
-pub fn enforce_deadlines() {
-  // A game is judged late by a time that has really come.
-  claim before Lobby.move_on_if_late(_, _, _, time) { Clock.monotonic returned time }
-
-  while tasks.sleep(1s) is :woke and not listener.is_draining() {
-    now = Clock.monotonic()
-    late =
-      shared_state.read(Shared, state => state.rooms.keys_where((_, room) => room.is_late(now)))
-    for id in late {
-      tasks.isolated(() => {
-        shared_state.change(Shared, (state, tx) => state.move_on_if_late(edit tx, id, now))
-      }) catch why {
-        Log.line("game {id} couldn't move on: {why}")
-      }
-    }
-  }
-}
-
-fn Room.is_late(self, now: MonotonicTime) -> Bool { @deadline is some(end) and end <= now }
-
-// The clocks are only looked at once a second, so the deadline may have passed.
-fn Room.time_left(self) -> Duration? { max((try @deadline) - Clock.monotonic(), 0s) }
-
-// A player may have moved, or the game may have ended, since it was found to be late.
-fn Lobby.move_on_if_late(edit self, edit tx: Tx, id: GameId, now: MonotonicTime) {
-  // Nobody loses a turn or a push before their time is up.
-  claim if (old @rooms).get(id) is some(was) and was.deadline is some(end) and now < end {
-    identical(@rooms.get(id), was)
-  }
-
-  edit room = @rooms.get_to_edit(id) else return
-  if not room.is_late(now) { return }
-
-  before = room.game.stage
-  news = "Time is up for {report.awaited(room.game)}."
-  room.game.stop_waiting()
-  @advance(edit tx, id, before, news)
 }
 
 // Every change that can move a game on from the stage `before` ends here. This closes a game that's
