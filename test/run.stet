@@ -49,26 +49,65 @@ fn with_server<E>(port: net.Port, act: fn() fails E) {
   }
 }
 
+unique type Client { socket: net.Conn, connection: listener.Connection }
+
+fn Client.new(port: net.Port) -> Client {
+  socket = net.connect("127.0.0.1", port)
+  connection = listener.wrap_outgoing(socket.id(), 60s)
+  Client { socket, connection }
+}
+
+fn Client.close(self) { Net.close(@socket) }
+
+fn Client.send(edit self, line: Str) {
+  @connection.send("{line}\n")
+  @connection.flush()
+}
+
+fn Client.read_line(edit self) -> Text { @connection.read_line(1 << 16).utf8_lossy() }
+
+// Returns the lines up to and including the first that starts with either prefix.
+fn Client.read_through(edit self, prefix: Str, or_prefix: Str? = none) -> Text {
+  var text = ""
+  loop {
+    line = @read_line()
+    if line.starts_with("error") { panic("the server refused a move") }
+    text.add("{line}\n")
+    if line.starts_with(prefix) or line.starts_with(or_prefix else prefix) { return text }
+  }
+}
+
+fn Client.read_rejoin_command(edit self) -> Text {
+  reply = @read_through("If you're cut off")
+  copy reply.cut_text("come back with: ").1?.trim_end() else panic("no key")
+}
+
+// Sends one line on a connection of its own, and reads the reply through the line with `prefix`.
+fn visit(port: net.Port, line: Str, prefix: Str) -> Text {
+  var visitor = Client(port)
+  visitor.send(line)
+  visitor.read_through(prefix)
+}
+
 // The host reads nothing while the stranger joins and leaves 50,000 times, nor until it has left.
 fn pester_a_host(port: net.Port) {
-  sockets = List.filled_by(2, _ => net.connect("127.0.0.1", port))
-  var host = listener.wrap_outgoing(sockets[0].id(), 60s)
-  var stranger = listener.wrap_outgoing(sockets[1].id(), 60s)
-  send(edit host, "new 3")
-  _ = read_through(edit host, "Waiting for ")
+  var host = Client(port)
+  var stranger = Client(port)
+  host.send("new 3")
+  _ = host.read_through("Waiting for ")
   for _ in 0..500 {
-    send(edit stranger, "join 1\nleave\n".repeat(100))
-    for _ in 0..100 { _ = read_through(edit stranger, "You left the game.") }
+    stranger.send("join 1\nleave\n".repeat(100))
+    for _ in 0..100 { _ = stranger.read_through("You left the game.") }
   }
 
-  send(edit host, "leave")
+  host.send("leave")
   sent_at = Clock.monotonic()
   while not visit(port, "games\nhelp", "  quit").contains("No game needs players.") {
     if Clock.monotonic() - sent_at > 5s { panic("the host's line was held back") }
     _ = tasks.sleep(100ms)
   }
 
-  news = read_through(edit host, "You left the game.")
+  news = host.read_through("You left the game.")
   if not news.ends_with("\nWaiting for 2 more players.\nYou left the game.\n") {
     panic("the host wasn't told the true count")
   }
@@ -76,17 +115,16 @@ fn pester_a_host(port: net.Port) {
 
 // Blue reads nothing while Red returns and drops 10,000 times.
 fn pester_a_player(port: net.Port) {
-  sockets = List.filled_by(2, _ => net.connect("127.0.0.1", port))
-  var red = listener.wrap_outgoing(sockets[0].id(), 60s)
-  var blue = listener.wrap_outgoing(sockets[1].id(), 60s)
-  send(edit red, "new 2 1 3")
-  rejoin = read_rejoin_command(edit red)
-  send(edit blue, "join 2")
-  _ = read_through(edit blue, "Turn 1 ")
+  var red = Client(port)
+  var blue = Client(port)
+  red.send("new 2 1 3")
+  rejoin = red.read_rejoin_command()
+  blue.send("join 2")
+  _ = blue.read_through("Turn 1 ")
   for _ in 0..10_000 { _ = visit(port, rejoin, "You have ") }
 
-  send(edit red, "{rejoin}\ndomino I6 WE")
-  news = read_through(edit blue, "Turn 1 of 1: red may stand 2 pieces.")
+  red.send("{rejoin}\ndomino I6 WE")
+  news = blue.read_through("Turn 1 of 1: red may stand 2 pieces.")
   if not news.contains("red is back.\n") or not news.contains("red stands a domino at I6 EW.\n") {
     panic("blue missed the news")
   }
@@ -94,19 +132,18 @@ fn pester_a_player(port: net.Port) {
 
 // In a game for three, Red sends a whole turn and `quit`, and closes without reading the replies.
 fn close_at_once(port: net.Port, id: Int, map_count: Int) {
-  sockets = List.filled_by(3, _ => net.connect("127.0.0.1", port))
-  var players = sockets.map(socket => listener.wrap_outgoing(socket.id(), 60s))
+  var players = List.filled_by(3, _ => Client(port))
   for seat, line in ["new 3 1 3", "join {id}", "join {id}"] {
-    send(edit players[seat], line)
-    _ = read_through(edit players[seat], "You are ")
+    players[seat].send(line)
+    _ = players[seat].read_through("You are ")
   }
 
   // A close with news unread is a reset.
-  if id % 2 == 0 { _ = read_through(edit players[0], "Turn 1 ") }
-  send(edit players[0], "{"map\n".repeat(map_count)}domino I6 WE\ndomino J6 WN\ndomino J5 SE\nquit")
-  Net.close(sockets[0])
+  if id % 2 == 0 { _ = players[0].read_through("Turn 1 ") }
+  players[0].send("{"map\n".repeat(map_count)}domino I6 WE\ndomino J6 WN\ndomino J5 SE\nquit")
+  players[0].close()
 
-  news = read_through(edit players[1], "red is cut off.", or_prefix: "red leaves.")
+  news = players[1].read_through("red is cut off.", or_prefix: "red leaves.")
   if news.count("red stands") != 3 or not news.ends_with("red leaves.\n") {
     panic("red's last lines were lost")
   }
@@ -114,47 +151,32 @@ fn close_at_once(port: net.Port, id: Int, map_count: Int) {
 
 // Red is cut off while a stranger makes all the games that the default limit allows.
 fn fill_with_empty_games(port: net.Port) {
-  sockets = List.filled_by(3, _ => net.connect("127.0.0.1", port))
-  var red = listener.wrap_outgoing(sockets[0].id(), 60s)
-  var blue = listener.wrap_outgoing(sockets[1].id(), 60s)
-  var stranger = listener.wrap_outgoing(sockets[2].id(), 60s)
-  send(edit red, "new 2 1 3")
-  rejoin = read_rejoin_command(edit red)
-  send(edit blue, "join 1")
-  _ = read_through(edit blue, "Turn 1 ")
-  Net.close(sockets[0])
+  var red = Client(port)
+  var blue = Client(port)
+  var stranger = Client(port)
+  red.send("new 2 1 3")
+  rejoin = red.read_rejoin_command()
+  blue.send("join 1")
+  _ = blue.read_through("Turn 1 ")
+  red.close()
 
   for id in 2..=10_000 {
-    send(edit stranger, "new 2 50 1")
-    _ = read_through(edit stranger, "red joins game {id}: ")
+    stranger.send("new 2 50 1")
+    _ = stranger.read_through("red joins game {id}: ")
     _ = visit(port, "join {id}", "Turn 1 ")
-    send(edit stranger, "leave")
-    _ = read_through(edit stranger, "You left the game.")
+    stranger.send("leave")
+    _ = stranger.read_through("You left the game.")
   }
 
-  send(edit stranger, "new 2 50 1")
-  if stranger.read_line(256) != "error: the server has too many games".bytes {
+  stranger.send("new 2 50 1")
+  if stranger.read_line() != "error: the server has too many games" {
     panic("the server took too many games")
   }
 
-  socket = net.connect("127.0.0.1", port)
-  var returned = listener.wrap_outgoing(socket.id(), 60s)
-  send(edit returned, "{rejoin}\ndomino I6 WE")
-  _ = read_through(edit returned, "Welcome back.")
-  _ = read_through(edit blue, "red stands a domino at I6 EW.")
-}
-
-fn read_rejoin_command(edit player: listener.Connection) -> Text {
-  reply = read_through(edit player, "If you're cut off")
-  copy reply.cut_text("come back with: ").1?.trim_end() else panic("no key")
-}
-
-// Sends one line on a connection of its own, and reads the reply through the line with `prefix`.
-fn visit(port: net.Port, line: Str, prefix: Str) -> Text {
-  socket = net.connect("127.0.0.1", port)
-  var visitor = listener.wrap_outgoing(socket.id(), 60s)
-  send(edit visitor, line)
-  read_through(edit visitor, prefix)
+  var returned = Client(port)
+  returned.send("{rejoin}\ndomino I6 WE")
+  _ = returned.read_through("Welcome back.")
+  _ = blue.read_through("red stands a domino at I6 EW.")
 }
 
 fn play_game(port: net.Port, seed: Seed) {
@@ -163,35 +185,34 @@ fn play_game(port: net.Port, seed: Seed) {
   var moves = fill(edit standing, map, seed).reversed()
   if moves.size < 250 { panic("the map isn't full") }
 
-  sockets = List.filled_by(player_count, _ => net.connect("127.0.0.1", port))
-  var players = sockets.map(socket => listener.wrap_outgoing(socket.id(), 60s))
-  send(edit players[0], "new {player_count} {turn_count} {seed}")
-  rejoin = read_rejoin_command(edit players[0])
-  joined = read_through(edit players[0], "red joins game ")
+  var players = List.filled_by(player_count, _ => Client(port))
+  players[0].send("new {player_count} {turn_count} {seed}")
+  rejoin = players[0].read_rejoin_command()
+  joined = players[0].read_through("red joins game ")
   id = joined.lines().last()?.words().get(3)?.trim_suffix(":") else panic("no game number")
   for seat in 1..player_count {
-    send(edit players[seat], "join {id}")
-    _ = read_through(edit players[seat], "You are ")
+    players[seat].send("join {id}")
+    _ = players[seat].read_through("You are ")
   }
 
   for turn in 1..=turn_count {
     for seat in 0..player_count {
       prompt = "Turn {turn} of {turn_count}: {field.Color.all[seat].name} may stand 3"
-      for edit player in players { _ = read_through(edit player, prompt) }
+      for edit player in players { _ = player.read_through(prompt) }
       for undo_count in [1, 2, 0] {
         move = moves.pop() else "pass"
-        send(edit players[seat], move)
+        players[seat].send(move)
         if move == "pass" { break }
-        for _ in 0..undo_count { send(edit players[seat], "undo\n{move}") }
+        for _ in 0..undo_count { players[seat].send("undo\n{move}") }
       }
     }
   }
 
-  for edit player in players { _ = read_through(edit player, "Time to push") }
-  for edit player in players { send(edit player, "push H6 N") }
+  for edit player in players { _ = player.read_through("Time to push") }
+  for edit player in players { player.send("push H6 N") }
 
   var endings = List<Text>()
-  for edit player in players { endings.push(read_through(edit player, "Game over: ")) }
+  for edit player in players { endings.push(player.read_through("Game over: ")) }
   if endings.any(ending => ending != endings[0]) { panic("the players saw different endings") }
   if visit(port, rejoin, "Game over: ").cut_text("red pushes").1
       != endings[0].cut_text("red pushes").1 {
@@ -233,20 +254,4 @@ fn piece_and_move(shape: Str, cell: grid.Cell) -> (field.Piece, Text) {
   ends = Sides.parse(shape) else return (:crossing, "crossing {cell.name()}")
   if ends.count() == 2 { return (:domino(ends), "domino {cell.name()} {shape}") }
   (:fork(ends), "fork {cell.name()} {shape}")
-}
-
-fn send(edit player: listener.Connection, line: Str) {
-  player.send("{line}\n")
-  player.flush()
-}
-
-// Returns the lines up to and including the first that starts with either prefix.
-fn read_through(edit player: listener.Connection, prefix: Str, or_prefix: Str? = none) -> Text {
-  var text = ""
-  loop {
-    line = player.read_line(1 << 16).utf8_lossy()
-    if line.starts_with("error") { panic("the server refused a move") }
-    text.add("{line}\n")
-    if line.starts_with(prefix) or line.starts_with(or_prefix else prefix) { return text }
-  }
 }
