@@ -1,8 +1,8 @@
-// Plays the largest games through the built server, many at once and over real sockets. Each has
-// four players and fifty turns, and goes on until no piece fits on the map, with three undos in
-// each full turn. Before them, a stranger sends a waiting host more news than a socket holds, and
-// so does a player who keeps returning. Others close as they send their last lines. A second server
-// is filled with empty games.
+// Tries what a simulated network can't show, on the built server and over real sockets: the largest
+// games, floods of news, resets, and the default limit on games.
+//
+// Each part opens its own games, reads their numbers from the server, and leaves none waiting for
+// players. So the parts that share a server can run in any order.
 //
 // PROGRAM is the server's path, and PORT is a free port.
 import exec
@@ -26,10 +26,14 @@ fn main() {
   with_server(port, () => {
     pester_a_host(port)
     pester_a_player(port)
-    for round in 0..30 { close_at_once(port, 3 + round, map_count: 10 * round) }
+    for round in 0..30 {
+      close_at_once(port, map_count: 10 * round, has_news_unread: round % 2 == 0)
+    }
+
     _ = tasks.map_index(game_count, seed => play_game(port, seed))
   })
 
+  // This counts every game on its server, so it has one to itself.
   with_server(port, () => fill_with_empty_games(port))
 }
 
@@ -77,9 +81,28 @@ fn Client.read_through(edit self, prefix: Str, or_prefix: Str? = none) -> Text {
   }
 }
 
-fn Client.read_rejoin_command(edit self) -> Text {
-  reply = @read_through("If you're cut off")
-  copy reply.cut_text("come back with: ").1?.trim_end() else panic("no key")
+// `rejoin` is the command that gets the host's seat back.
+data Hosted { id: Int, rejoin: Text }
+
+// Opens a game with these operands of `new`, and reads the whole reply.
+fn Client.open_game(edit self, operands: Str) -> Hosted {
+  @send("new {operands}")
+  reply = @read_through("Waiting for ")
+  rejoin = reply.cut_text("come back with: ").1?.lines().first() else panic("no key")
+  id = reply.cut_text("red joins game ").1?.cut(':').0.to_int() else panic("no game number")
+  Hosted { id, rejoin }
+}
+
+// Begins a game with these players, in this order.
+fn seat_all(edit players: List<Client>, turns_and_seed: Str) -> Hosted {
+  operands = "{players.size} {turns_and_seed}"
+  hosted = players[0].open_game(operands)
+  for edit guest in players[1..] {
+    guest.send("join {hosted.id}")
+    _ = guest.read_through("You are ")
+  }
+
+  hosted
 }
 
 // Sends one line on a connection of its own, and reads the reply through the line with `prefix`.
@@ -93,10 +116,9 @@ fn visit(port: net.Port, line: Str, prefix: Str) -> Text {
 fn pester_a_host(port: net.Port) {
   var host = Client(port)
   var stranger = Client(port)
-  host.send("new 3")
-  _ = host.read_through("Waiting for ")
+  id = host.open_game("3").id
   for _ in 0..500 {
-    stranger.send("join 1\nleave\n".repeat(100))
+    stranger.send("join {id}\nleave\n".repeat(100))
     for _ in 0..100 { _ = stranger.read_through("You left the game.") }
   }
 
@@ -117,9 +139,8 @@ fn pester_a_host(port: net.Port) {
 fn pester_a_player(port: net.Port) {
   var red = Client(port)
   var blue = Client(port)
-  red.send("new 2 1 3")
-  rejoin = red.read_rejoin_command()
-  blue.send("join 2")
+  Hosted { id, rejoin } = red.open_game("2 1 3")
+  blue.send("join {id}")
   _ = blue.read_through("Turn 1 ")
   for _ in 0..10_000 { _ = visit(port, rejoin, "You have ") }
 
@@ -131,15 +152,12 @@ fn pester_a_player(port: net.Port) {
 }
 
 // In a game for three, Red sends a whole turn and `quit`, and closes without reading the replies.
-fn close_at_once(port: net.Port, id: Int, map_count: Int) {
+fn close_at_once(port: net.Port, map_count: Int, has_news_unread: Bool) {
   var players = List.filled_by(3, _ => Client(port))
-  for seat, line in ["new 3 1 3", "join {id}", "join {id}"] {
-    players[seat].send(line)
-    _ = players[seat].read_through("You are ")
-  }
+  _ = seat_all(edit players, "1 3")
 
   // A close with news unread is a reset.
-  if id % 2 == 0 { _ = players[0].read_through("Turn 1 ") }
+  if not has_news_unread { _ = players[0].read_through("Turn 1 ") }
   players[0].send("{"map\n".repeat(map_count)}domino I6 WE\ndomino J6 WN\ndomino J5 SE\nquit")
   players[0].close()
 
@@ -154,16 +172,15 @@ fn fill_with_empty_games(port: net.Port) {
   var red = Client(port)
   var blue = Client(port)
   var stranger = Client(port)
-  red.send("new 2 1 3")
-  rejoin = red.read_rejoin_command()
-  blue.send("join 1")
+  Hosted { id, rejoin } = red.open_game("2 1 3")
+  blue.send("join {id}")
   _ = blue.read_through("Turn 1 ")
   red.close()
 
-  for id in 2..=10_000 {
-    stranger.send("new 2 50 1")
-    _ = stranger.read_through("red joins game {id}: ")
-    _ = visit(port, "join {id}", "Turn 1 ")
+  for count in 1..10_000 {
+    empty = stranger.open_game("2 50 1")
+    if empty.id != id + count { panic("the games weren't numbered in order") }
+    _ = visit(port, "join {empty.id}", "Turn 1 ")
     stranger.send("leave")
     _ = stranger.read_through("You left the game.")
   }
@@ -179,6 +196,8 @@ fn fill_with_empty_games(port: net.Port) {
   _ = blue.read_through("red stands a domino at I6 EW.")
 }
 
+// One of the largest games: four players and fifty turns. It goes on until no piece fits on the
+// map, with three undos in each full turn.
 fn play_game(port: net.Port, seed: Seed) {
   map = desert.generate(seed)
   var standing = Field()
@@ -186,14 +205,7 @@ fn play_game(port: net.Port, seed: Seed) {
   if moves.size < 250 { panic("the map isn't full") }
 
   var players = List.filled_by(player_count, _ => Client(port))
-  players[0].send("new {player_count} {turn_count} {seed}")
-  rejoin = players[0].read_rejoin_command()
-  joined = players[0].read_through("red joins game ")
-  id = joined.lines().last()?.words().get(3)?.trim_suffix(":") else panic("no game number")
-  for seat in 1..player_count {
-    players[seat].send("join {id}")
-    _ = players[seat].read_through("You are ")
-  }
+  rejoin = seat_all(edit players, "{turn_count} {seed}").rejoin
 
   for turn in 1..=turn_count {
     for seat in 0..player_count {
