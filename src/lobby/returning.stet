@@ -14,6 +14,11 @@ fn Lobby.give_key(edit self, edit tx: Tx, client: ClientId, id: GameId, color: C
 }
 
 fn Lobby.cut_off(edit self, edit tx: Tx, seat: Seat) {
+  // Being cut off moves no game on.
+  claim every id: GameId {
+    @rooms.get(id)?.game.stage == (old @rooms).get(id)?.game.stage
+  }
+
   @detach(seat)
   @rooms.at_to_edit(seat.game).game.cut_off(seat.color)
   @tell_others_skippably(edit tx, seat, "{seat.color.name} is cut off.")

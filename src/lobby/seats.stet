@@ -85,6 +85,8 @@ fn Lobby.vacate(edit self, edit tx: Tx, seat: Seat) {
 
 // Parts a seat from its connection.
 fn Lobby.detach(edit self, seat: Seat) {
+  claim spares_others(old self, self, (old @rooms).get(seat.game)?.members.get(seat.color))
+
   client = @rooms.at_to_edit(seat.game).members.swap_remove(seat.color)
     else panic("a seat belongs to a member")
   @clients.at_to_edit(client).seat = none
